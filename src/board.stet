@@ -1,0 +1,48 @@
+// The beds of a dartboard, and what each one scores.
+
+pub type Number = Int where 1 <= it <= 20
+pub type Points = Int where 0 <= it <= 60
+
+// Where a dart can land. `miss` is anywhere outside the double ring.
+pub type Bed = single(Number) | double(Number) | treble(Number) | outer_bull | bull | miss
+
+// Every bed that scores.
+pub const targets: List<Bed> = list_targets()
+
+fn list_targets() -> List<Bed> {
+  var beds = List<Bed>()
+  for number in 1..=20 {
+    beds.extend([Bed.single(number), :double(number), :treble(number)])
+  }
+
+  beds + [Bed.outer_bull, :bull]
+}
+
+pub fn Bed.points(self) -> Points {
+  match self {
+    :single(number) => number
+    :double(number) => 2 * number
+    :treble(number) => 3 * number
+    :outer_bull => 25
+    :bull => 50
+    :miss => 0
+  }
+}
+
+// The bull counts as the double of 25.
+pub fn Bed.is_double(self) -> Bool { self is :double(_) | :bull }
+
+pub fn Bed.label(self) -> Text {
+  match self {
+    :single(number) => "{number}"
+    :double(number) => "D{number}"
+    :treble(number) => "T{number}"
+    :outer_bull => "25"
+    :bull => "Bull"
+    :miss => "Miss"
+  }
+}
+
+expect targets.size == 62 and targets.count(bed => bed.is_double()) == 21
+expect targets.sum(bed => Int(bed.points())) == 6 * 210 + 25 + 50
+expect Bed.treble(19).label() == "T19" and Bed.treble(19).points() == 57

@@ -1,0 +1,98 @@
+// The rules of counting down to zero and finishing on a double.
+import ./board { Bed }
+
+// T20, T20, Bull.
+pub const highest_finish = 170
+pub const darts_per_turn = 3
+
+pub type Score = Int where 2 <= it <= highest_finish
+pub type Darts = Int where 1 <= it <= darts_per_turn
+
+// Where a player stands before a dart. `darts` counts those still in hand.
+pub data Position { turn_start: Score, score: Score, darts: Darts }
+  where score <= turn_start and (darts < darts_per_turn or score == turn_start)
+
+pub fn new_turn(score: Score) -> Position {
+  Position { turn_start: score, score, darts: darts_per_turn }
+}
+
+pub type Bust = below_zero | left_one | no_double
+pub type Outcome = checked_out | bust(Bust) | leaves(Score)
+
+pub fn outcome(score: Score, hit: Bed) -> Outcome {
+  claim (result is :checked_out) == (hit.points() == score and hit.is_double())
+  claim (result is :bust(_)) == is_bust(score, hit)
+  claim if result is :leaves(rest) { rest == score - hit.points() }
+
+  left = score - hit.points()
+  if left < 0 { return :bust(:below_zero) }
+  if left == 0 {
+    return if hit.is_double() { :checked_out } else { :bust(:no_double) }
+  }
+
+  if left == 1 { :bust(:left_one) } else { :leaves(left) }
+}
+
+pub spec fn is_bust(score: Int, hit: Bed) -> Bool {
+  left = score - hit.points()
+  left < 0 or left == 1 or (left == 0 and not hit.is_double())
+}
+
+// Returns where the next dart is thrown from, or none after a checkout.
+pub fn Position.after(self, hit: Bed) -> Position? {
+  // Every legal finish is accepted, and nothing else is.
+  claim (result is none)
+    == ((hit is :double(number) and 2 * number == @score) or (hit is :bull and @score == 50))
+
+  // A bust ends the turn, and restores the score that it began with.
+  claim if is_bust(@score, hit) {
+    result is some(next) and next.score == @turn_start and next.darts == 3
+  }
+
+  // Any other dart counts, and the third one ends the turn.
+  claim if result is some(next) and not is_bust(@score, hit) {
+    next.score == @score - hit.points()
+      and if @darts == 1 {
+        next.darts == 3
+      } else {
+        next.darts == @darts - 1 and next.turn_start == @turn_start
+      }
+  }
+
+  // No dart can cost her what she scored in an earlier turn.
+  claim if result is some(next) { next.score <= next.turn_start <= @turn_start }
+
+  match outcome(@score, hit) {
+    :checked_out => none
+    :bust(_) => new_turn(@turn_start)
+    :leaves(score) if @darts == 1 => new_turn(score)
+    :leaves(score) => Position { turn_start: @turn_start, score, darts: @darts - 1 }
+  }
+}
+
+// Like `after`, but also returns none if the dart ends the turn.
+pub fn Position.later_in_turn(self, hit: Bed) -> Position? {
+  next = try @after(hit)
+  if next.darts < @darts { next } else { none }
+}
+
+// Whether some route checks out with at most this many darts.
+pub fn can_finish(score: Score, darts: Darts) -> Bool {
+  match darts {
+    1 => score == 50 or (score <= 40 and score % 2 == 0)
+    2 => score <= 98 or score is 100 | 101 | 104 | 107 | 110
+    else => score <= 158 or score is 160 | 161 | 164 | 167 | 170
+  }
+}
+
+// Whether hitting the target checks out, or leaves a finish for the rest of this turn.
+pub fn Position.keeps_finish(self, target: Bed) -> Bool {
+  // `can_finish` overlooks no route.
+  claim if result { can_finish(@score, @darts) }
+
+  match outcome(@score, target) {
+    :checked_out => true
+    :bust(_) => false
+    :leaves(score) => @darts > 1 and can_finish(score, @darts - 1)
+  }
+}

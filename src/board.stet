@@ -18,6 +18,20 @@ fn list_targets() -> List<Bed> {
   beds + [Bed.outer_bull, :bull]
 }
 
+pub const all_beds: List<Bed> = targets + [Bed.miss]
+
+// The bed's position in `all_beds`.
+pub fn Bed.index(self) -> Size {
+  match self {
+    :single(number) => 3 * number - 3
+    :double(number) => 3 * number - 2
+    :treble(number) => 3 * number - 1
+    :outer_bull => 60
+    :bull => 61
+    :miss => 62
+  }
+}
+
 pub fn Bed.points(self) -> Points {
   match self {
     :single(number) => number
@@ -46,3 +60,4 @@ pub fn Bed.label(self) -> Text {
 expect targets.size == 62 and targets.count(bed => bed.is_double()) == 21
 expect targets.sum(bed => Int(bed.points())) == 6 * 210 + 25 + 50
 expect Bed.treble(19).label() == "T19" and Bed.treble(19).points() == 57
+expect all_beds.all(bed => all_beds[bed.index()] == bed)

@@ -64,7 +64,7 @@ pub fn aim_at(target: Bed) -> (F64, F64) {
 }
 
 test "the middle of each bed is in that bed" {
-  for target in board.targets + [Bed.miss] {
+  for target in board.all_beds {
     (radius, angle) = aim_at(target)
     expect bed_at(Point { x: 0.0, y: radius }.rotated(angle)) == target
   }

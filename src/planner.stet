@@ -1,0 +1,110 @@
+// Works out how many turns each position is from a checkout, on average, at one accuracy.
+//
+// The plan goes for the finish whenever the darts in hand allow one. Among the targets that do, it
+// picks the one that needs the fewest turns, counting every bed that the dart may stray into.
+import ./board { Bed }
+import ./rules { Position, Score }
+import ./throwing { Accuracy, Chance }
+
+pub data Forecast {
+  // The average number of turns until the checkout, including this one.
+  turns: F64,
+  // The probability of checking out in this turn.
+  finish_chance: F64,
+  // The probability that this turn ends on the score that it began with.
+  repeat_chance: F64,
+}
+
+// The forecasts for a turn that begins on one score. Each list has a score at `score - 2`.
+data TurnPlan {
+  turns: F64,
+  with_one_dart: List<Forecast> = [],
+  with_two_darts: List<Forecast> = [],
+}
+
+pub type Planner {
+  pub readonly accuracy: Accuracy,
+  // By the index of the target.
+  odds: List<List<Chance>>,
+  // A turn's starting score is at `score - 2`.
+  plans: List<TurnPlan> = [],
+}
+
+pub fn Planner.new(accuracy: Accuracy) -> Planner {
+  var planner = Planner { accuracy, odds: board.all_beds.map(bed => throwing.odds(bed, accuracy)) }
+
+  // A turn never ends above its starting score, so each plan needs only the lower ones and itself.
+  for score in 2..=rules.highest_finish { planner.add_plan(score) }
+  planner
+}
+
+// The targets that the plan chooses among.
+pub fn candidates(position: Position) -> List<Bed> {
+  if not rules.can_finish(position.score, position.darts) { return board.targets }
+  board.targets.filter(target => position.keeps_finish(target))
+}
+
+// Where a dart at this target may land, with the likeliest bed first.
+pub fn Planner.chances(self, target: Bed) -> [Chance] { @odds[target.index()] }
+
+// What to expect from throwing at this target, and following the plan after it.
+pub fn Planner.forecast(self, position: Position, target: Bed) -> Forecast {
+  var total = Forecast { turns: 0.0, finish_chance: 0.0, repeat_chance: 0.0 }
+  for chance in @chances(target) {
+    after = @after_hit(position, chance.hit)
+    total.turns += chance.probability * after.turns
+    total.finish_chance += chance.probability * after.finish_chance
+    total.repeat_chance += chance.probability * after.repeat_chance
+  }
+
+  total
+}
+
+// What to expect from following the plan.
+pub fn Planner.best(self, position: Position) -> Forecast {
+  // Many targets share each bed, so looking the beds up once makes planning several times faster.
+  turns_after = board.all_beds.map(hit => @after_hit(position, hit).turns)
+  choices = candidates(position)
+  target = choices.min_by(
+    choice => @chances(choice).sum(chance => chance.probability * turns_after[chance.hit.index()])
+  )
+  @forecast(position, target else panic("a score that can be finished has a first dart"))
+}
+
+fn Planner.after_hit(self, position: Position, hit: Bed) -> Forecast {
+  next = position.after(hit)
+    else return Forecast { turns: 1.0, finish_chance: 1.0, repeat_chance: 0.0 }
+  plan = @plans[next.turn_start - 2]
+  match next.darts {
+    1 => plan.with_one_dart[next.score - 2]
+    2 => plan.with_two_darts[next.score - 2]
+    else => Forecast {
+      turns: 1.0 + plan.turns,
+      finish_chance: 0.0,
+      repeat_chance: if next.score == position.turn_start { 1.0 } else { 0.0 },
+    }
+  }
+}
+
+// In turns.
+const precision = 1e-6
+
+// What a bust costs depends on the very number that's being worked out. So this guesses it, picks
+// the best targets for the guess, solves for the number that those give, and repeats until it's
+// steady. That's policy iteration, which takes a few rounds.
+fn Planner.add_plan(edit self, turn_start: Score) {
+  at = @plans.size
+  @plans.push(TurnPlan { turns: @plans.last()?.turns else 1.0 })
+  loop {
+    @plans[at].with_one_dart = @best_for_each_score(turn_start, 1)
+    @plans[at].with_two_darts = @best_for_each_score(turn_start, 2)
+    opening = @best(rules.new_turn(turn_start))
+    correction = (opening.turns - @plans[at].turns) / (1.0 - opening.repeat_chance)
+    if correction.abs() < precision { return }
+    @plans[at].turns += correction
+  }
+}
+
+fn Planner.best_for_each_score(self, turn_start: Score, darts: rules.Darts) -> List<Forecast> {
+  List.filled_by(turn_start - 1, at => @best(Position { turn_start, score: at + 2, darts }))
+}

@@ -38,10 +38,21 @@ pub fn Planner.new(accuracy: Accuracy) -> Planner {
   planner
 }
 
-// The targets that the plan chooses among.
+// The targets that the plan chooses among. A bust on purpose sometimes saves a little, but it's
+// left out, because it would teach a beginner to give up on scores that she should set up.
 pub fn candidates(position: Position) -> List<Bed> {
-  if not rules.can_finish(position.score, position.darts) { return board.targets }
-  board.targets.filter(target => position.keeps_finish(target))
+  claim every target in result { is_sensible(position, target) }
+
+  if rules.can_finish(position.score, position.darts) {
+    board.targets.filter(target => position.keeps_finish(target))
+  } else {
+    board.targets.filter(target => rules.outcome(position.score, target) is :leaves(_))
+  }
+}
+
+pub spec fn is_sensible(position: Position, target: Bed) -> Bool {
+  not rules.is_bust(position.score, target)
+    and (position.keeps_finish(target) or not rules.can_finish(position.score, position.darts))
 }
 
 // Where a dart at this target may land, with the likeliest bed first.

@@ -8,12 +8,12 @@ pub type Accuracy = Int where 1 <= it <= 10
 
 // The standard deviation of the scatter along each axis, in millimeters.
 table spread(accuracy: Accuracy) -> F64 {
-  1  => 36.0
-  2  => 29.0
-  3  => 24.0
-  4  => 20.0
-  5  => 17.0
-  6  => 14.5
+  1  => 28.0
+  2  => 24.0
+  3  => 21.0
+  4  => 18.5
+  5  => 16.0
+  6  => 14.0
   7  => 12.0
   8  => 10.0
   9  => 8.0

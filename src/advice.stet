@@ -1,0 +1,85 @@
+// Turns the planner's forecasts into routes that suit a player, and judges her choices by them.
+import ./board { Bed }
+import ./planner { Planner }
+import ./rules { Position }
+import ./throwing { Accuracy }
+
+pub type Double = Bed where it.is_double()
+
+// The planner is large, and the interface copies its state at every key.
+pub type Coach { planner: Frozen<Planner>, pub favorite: Double }
+
+pub fn Coach.new(accuracy: Accuracy, favorite: Double) -> Coach {
+  Coach { planner: Frozen.of(Planner.new(accuracy)), favorite }
+}
+
+pub fn Coach.accuracy(self) -> Accuracy { @planner.accuracy }
+
+pub fn Coach.forecast(self, position: Position, target: Bed) -> planner.Forecast {
+  @planner.forecast(position, target)
+}
+
+// Two targets count as equally good if they differ by no more than this many turns.
+const leeway = 0.06
+
+// The targets for the rest of a turn, supposing that each one is hit.
+pub type Route = List<Bed> where not it.is_empty()
+
+// Whether hitting each target in turn takes the score to zero, with no bust and a double last.
+spec fn is_finish(score: Int, route: [Bed]) -> Bool {
+  first = route.first() else return false
+  if route.size == 1 { return first.is_double() and first.points() == score }
+  score - first.points() >= 2 and is_finish(score - first.points(), route[1..])
+}
+
+// Among the targets that are as good as the best, this prefers one that leads to the favorite.
+pub fn Coach.route(self, position: Position) -> Route {
+  claim result.size <= position.darts
+  claim if rules.can_finish(position.score, position.darts) { is_finish(position.score, result) }
+  claim not rules.is_bust(position.score, result[0])
+
+  fewest_turns = @planner.best(position).turns
+  good_targets = planner.candidates(position)
+    .filter(target => @forecast(position, target).turns <= fewest_turns + leeway)
+
+  chosen = good_targets.min_by(target => {
+    route = @route_through(position, target)
+    (not @leads_to_favorite(position, route), @forecast(position, target).turns)
+  })
+
+  @route_through(position, chosen else panic("the best target is as good as itself"))
+}
+
+// The route that begins with this target, and follows the advice from there.
+pub fn Coach.route_through(self, position: Position, target: Bed) -> Route {
+  claim result.size <= position.darts and result[0] == target
+  claim if position.keeps_finish(target) { is_finish(position.score, result) }
+
+  var route: List<Bed> = [target]
+  if position.later_in_turn(target) is some(next) { route += @route(next) }
+  route
+}
+
+// Whether the route checks out on the favorite, or leaves it for the next turn.
+fn Coach.leads_to_favorite(self, position: Position, route: Route) -> Bool {
+  match score_after(position, route) {
+    some(score) => score == @favorite.points()
+    none => route.last() == some(@favorite)
+  }
+}
+
+// The score once the whole route has been hit, or none if it checks out.
+pub fn score_after(position: Position, route: [Bed]) -> rules.Score? {
+  var current = position
+  for hit in route { current = try current.after(hit) }
+  current.score
+}
+
+pub type Verdict = advised | as_good | costly(extra_turns: F64)
+
+pub fn Coach.judge(self, position: Position, target: Bed) -> Verdict {
+  advised = @route(position)[0]
+  if target == advised { return :advised }
+  extra_turns = @forecast(position, target).turns - @forecast(position, advised).turns
+  if extra_turns <= leeway { :as_good } else { :costly(extra_turns) }
+}

@@ -1,0 +1,148 @@
+// One round of training. For each dart she picks a target, sees where it lands and says what
+// remains. There are no ports here, so the caller throws the dart and says what time it is.
+import ./board { Bed }
+import ./entry { Count }
+import ./geometry { Point }
+import ./rules { Position }
+
+pub data Answer { count: Count, is_right: Bool, time: Duration }
+
+pub data Dart {
+  // Which of the round's starting scores it was thrown for.
+  leg: Size,
+  position: Position,
+  target: Bed,
+  aim_time: Duration,
+  used_hint: Bool,
+  landing: Point,
+  hit: Bed,
+  answer: Answer? = none,
+}
+
+// Practice plays each score until it's checked out, and a drill only to the end of the turn.
+pub table Kind | title: Str {
+  practice     | "Practice"
+  drill        | "Drill"
+}
+
+pub type Phase = aiming(Position) | counting(Dart) | leg_over | round_over
+
+pub type Starts = List<Position> where not it.is_empty()
+
+pub type Round {
+  pub readonly kind: Kind,
+  pub readonly starts: Starts,
+  pub readonly leg: Size = 0,
+  pub readonly phase: Phase,
+  // A dart joins these when its count is answered or given up on.
+  pub readonly darts: List<Dart> = [],
+  pub readonly shows_hint: Bool = false,
+  asked_at: MonotonicTime,
+}
+
+pub fn Round.new(kind: Kind, take starts: Starts, now: MonotonicTime) -> Round {
+  Round { kind, phase: :aiming(starts[0]), starts, asked_at: now }
+}
+
+// After a bust, the restored score is as right as calling the bust, since it's what remains.
+fn is_right(position: Position, hit: Bed, count: Count) -> Bool {
+  match rules.outcome(position.score, hit) {
+    :checked_out => count == :remains(0)
+    :bust(_) => count is :bust or count == :remains(position.turn_start)
+    :leaves(score) => count == :remains(score)
+  }
+}
+
+spec fn is_true_count(dart: Dart, count: Count) -> Bool {
+  is_bust = rules.is_bust(dart.position.score, dart.hit)
+  match count {
+    :bust => is_bust
+    :remains(left) if is_bust => left == dart.position.turn_start
+    :remains(left) => left + dart.hit.points() == dart.position.score
+  }
+}
+
+pub fn Round.ask_for_hint(edit self) {
+  if @phase is :aiming(_) { @shows_hint = true }
+}
+
+pub fn Round.throw(edit self, target: Bed, landing: Point, now: MonotonicTime) {
+  :aiming(position) = @phase else panic("no target was asked for")
+  dart = Dart {
+    leg: @leg,
+    position,
+    target,
+    aim_time: now - @asked_at,
+    used_hint: @shows_hint,
+    landing,
+    hit: geometry.bed_at(landing),
+  }
+
+  @enter(:counting(dart), now)
+}
+
+pub fn Round.answer(edit self, count: Count, now: MonotonicTime) {
+  // The count is marked right exactly when it is.
+  claim if old @phase is :counting(dart) {
+    @darts.last() is some(last)
+      and last.answer is some(answer)
+      and answer.is_right == is_true_count(dart, count)
+  }
+
+  // Play goes on from the real score, whatever she typed, and practice ends only at a checkout.
+  claim if old @phase is :counting(dart) {
+    if @phase is :aiming(next) {
+      dart.position.after(dart.hit) == some(next)
+    } else {
+      @phase is :leg_over
+        and (dart.position.after(dart.hit) is none
+          or (@kind is :drill and dart.position.later_in_turn(dart.hit) is none))
+    }
+  }
+
+  :counting(dart) = @phase else panic("no count was asked for")
+  answer = Answer {
+    count,
+    is_right: is_right(dart.position, dart.hit, count),
+    time: now - @asked_at,
+  }
+
+  @darts.push(Dart { ..dart, answer })
+  next = match @kind {
+    :practice => dart.position.after(dart.hit)
+    :drill => dart.position.later_in_turn(dart.hit)
+  }
+
+  @enter(if next is some(position) { :aiming(position) } else { :leg_over }, now)
+}
+
+// Moves on to the next starting score, whether or not this one was finished.
+pub fn Round.next_leg(edit self, now: MonotonicTime) {
+  @stop()
+  if @starts.get(@leg + 1) is some(position) {
+    @leg += 1
+    @enter(:aiming(position), now)
+  }
+}
+
+pub fn Round.stop(edit self) {
+  if @phase is :counting(dart) { @darts.push(dart) }
+  @phase = :round_over
+}
+
+fn Round.enter(edit self, phase: Phase, now: MonotonicTime) {
+  (@phase, @asked_at, @shows_hint) = (phase, now, false)
+}
+
+pub fn Round.question(self) -> entry.Question? {
+  match @phase {
+    :aiming(_) => :target
+    :counting(_) => :count
+    :leg_over | :round_over => none
+  }
+}
+
+// The dart that was thrown last for the current starting score, counted or not.
+pub fn Round.latest_dart(self) -> Dart? {
+  if @phase is :counting(dart) { dart } else { @darts.last_where(dart => dart.leg == @leg) }
+}

@@ -1,0 +1,59 @@
+// The first screen, where she sets her accuracy and starts a round.
+import extra/term_ui as ui
+import ./app { App }
+import ./look { percent }
+import ./preferences { Field, Preferences }
+import ./throwing { hit_rate }
+
+pub fn show(edit app: App) {
+  ui.panel("Count Down and Check Out", height: :fill, gap: 1, padding: (2, 1), () => {
+    ui.text(
+      "Reach exactly zero, ending on a double. Type a target, see where the dart lands, type what remains, and pick again."
+    )
+    preference_list(edit app)
+  })
+
+  if ui.is_pressed(:char('q'), help: "quit") { ui.quit() }
+}
+
+fn preference_list(edit app: App) {
+  fields = Field.all
+  selected = ui.list(
+    "preferences",
+    fields.size,
+    Int(app.field),
+    height: :fixed(fields.size),
+    at => {
+      field = fields[at]
+      ui.label(" {field.title.pad_end(18)} ‹ {value(app.preferences, field)} ›")
+    },
+  )
+  app.field = fields[selected]
+
+  ui.label(explanation(app.preferences, app.field), style: look.muted)
+  if ui.is_pressed(:left, help: "less") { app.preferences.adjust(app.field, :down) }
+  if ui.is_pressed(:right, help: "more") { app.preferences.adjust(app.field, :up) }
+}
+
+fn value(chosen: Preferences, field: Field) -> Text {
+  match field {
+    :accuracy => "{chosen.accuracy} of 10"
+    :favorite => chosen.favorite.label()
+    :scores => "{chosen.scores.lowest} to {chosen.scores.highest}"
+    :hesitation => chosen.hesitation_seconds.with_noun("second", "seconds")
+  }
+}
+
+fn explanation(chosen: Preferences, field: Field) -> Text {
+  match field {
+    :accuracy => {
+      singles = percent(hit_rate(:single(20), chosen.accuracy))
+      doubles = percent(hit_rate(:double(20), chosen.accuracy))
+      trebles = percent(hit_rate(:treble(20), chosen.accuracy))
+      "You hit {singles} of singles, {doubles} of doubles and {trebles} of trebles."
+    }
+    :favorite => "Advice leads to this double when that's about as good as any other."
+    :scores => "Practice deals scores from this range."
+    :hesitation => "A target or a count that takes longer puts its score in your drills."
+  }
+}

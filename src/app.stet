@@ -1,6 +1,100 @@
 // The state of the interface, and what the trainee can do to it.
-import ./preferences { Field, Preferences }
+import random { Rng }
+import ./advice { Coach }
+import ./entry { Entry }
+import ./preferences { Field, Preferences, ScoreRange }
+import ./round { Round }
+import ./rules { Position }
+import ./throwing
 
-pub type App { pub preferences: Preferences = Preferences {}, pub field: Field = :accuracy }
+const scores_per_practice = 5
 
-pub fn App.new() -> App { App {} }
+// A round, and the coach for the preferences that it began with.
+pub data Play { round: Round, coach: Coach, entry: Entry, is_entry_refused: Bool = false }
+
+pub type Screen = menu | play(Play)
+
+pub type App {
+  pub preferences: Preferences = Preferences {},
+  pub field: Field = :accuracy,
+  pub screen: Screen = :menu,
+  rng: Rng,
+  // This is kept for the next round, since making one takes a moment.
+  coach: Coach? = none,
+}
+
+pub fn App.new(seed: Int) -> App { App { rng: random.new(seed) } }
+
+pub fn App.start_practice(edit self) { @start(:practice, deal(@preferences.scores, edit @rng)) }
+
+fn deal(range: ScoreRange, edit rng: Rng) -> List<Position> {
+  var finishes = List<Position>()
+  for score in range.lowest..=range.highest {
+    if rules.can_finish(score, rules.darts_per_turn) { finishes.push(rules.new_turn(score)) }
+  }
+
+  rng.sample(finishes, scores_per_practice)
+}
+
+fn App.start(edit self, kind: round.Kind, take starts: round.Starts) {
+  coach = @current_coach()
+
+  // The clock is read last, so that she isn't timed while the coach plans.
+  @screen =
+    :play(Play { round: Round.new(kind, starts, Clock.monotonic()), coach, entry: Entry.new() })
+}
+
+fn App.current_coach(edit self) -> Coach {
+  var coach = match @coach {
+    some(kept) if kept.accuracy() == @preferences.accuracy => kept
+    else => Coach.new(@preferences.accuracy, @preferences.favorite)
+  }
+
+  coach.favorite = @preferences.favorite
+  @coach = coach
+  coach
+}
+
+// Answers the question with what has been typed, or moves on from a finished score.
+pub fn App.confirm(edit self) {
+  if edit @screen is :play(play) { play.confirm(edit @rng, Clock.monotonic()) }
+  @leave_finished_round()
+}
+
+pub fn App.skip_score(edit self) {
+  if edit @screen is :play(play) {
+    play.round.next_leg(Clock.monotonic())
+    play.clear_entry()
+  }
+
+  @leave_finished_round()
+}
+
+pub fn App.stop_round(edit self) {
+  if edit @screen is :play(play) { play.round.stop() }
+  @leave_finished_round()
+}
+
+fn App.leave_finished_round(edit self) {
+  if @screen is :play(play) and play.round.phase is :round_over { @screen = :menu }
+}
+
+pub fn Play.type_key(edit self, key: Char) {
+  @is_entry_refused = false
+  if @round.question() is some(question) { @entry.type_key(question, key) }
+}
+
+fn Play.clear_entry(edit self) { (@entry, @is_entry_refused) = (Entry.new(), false) }
+
+fn Play.confirm(edit self, edit rng: Rng, now: MonotonicTime) {
+  typed = @entry
+  @clear_entry()
+  question = @round.question() else return @round.next_leg(now)
+  match question {
+    :target => match typed.target() {
+      some(target) => @round.throw(target, throwing.throw(target, @coach.accuracy(), edit rng), now)
+      none => @is_entry_refused = not typed.is_empty()
+    }
+    :count => if typed.count() is some(count) { @round.answer(count, now) }
+  }
+}

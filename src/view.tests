@@ -1,3 +1,6 @@
+import ./round { Dart, Round }
+import ./rules { Position }
+
 const down = "\x1b[B"
 const right = "\x1b[C"
 const left = "\x1b[D"
@@ -5,8 +8,8 @@ const left = "\x1b[D"
 // The program's screens, with no terminal.
 type Trainer { app: App, session: ui.Session }
 
-fn Trainer.new() -> Trainer {
-  Trainer { app: App.new(), session: ui.Session.new((80, 24)) }
+fn Trainer.new(seed: Int = 1) -> Trainer {
+  Trainer { app: App.new(seed), session: ui.Session.new((80, 24)) }
 }
 
 // Types the keys, and returns the text on the screen.
@@ -15,10 +18,100 @@ fn Trainer.press(edit self, keys: Str) -> Text {
   @session.render((edit provider) => with ui.View = edit provider { show(edit @app) }).text()
 }
 
+fn Trainer.round(self) -> Round {
+  :play(play) = @app.screen else panic("no round is being played")
+  play.round
+}
+
+fn Trainer.position(self) -> Position {
+  :aiming(position) = @round().phase else panic("no target is asked for")
+  position
+}
+
+fn Trainer.dart(self) -> Dart { @round().latest_dart() else panic("no dart was thrown") }
+
+// Returns the keys for the right count, worked out from the spec's words.
+fn Trainer.right_count(self) -> Text {
+  dart = @dart()
+  rest = dart.position.score - dart.hit.points()
+  if rest > 1 or (rest == 0 and dart.hit is :double(_) | :bull) { "{rest}\r" } else { "b\r" }
+}
+
+fn Trainer.advised_target(self) -> Text {
+  :play(play) = @app.screen else panic("no round is being played")
+  "{play.coach.route(@position())[0].label()}\r"
+}
+
+// Follows the advice and counts correctly until the score is over. Returns the last screen.
+fn Trainer.play_leg(edit self) -> Text {
+  while @round().phase is :aiming(_) {
+    _ = @press(@advised_target())
+    expect @press(@right_count()).contains("Right.")
+  }
+
+  @press("")
+}
+
 test "the arrows set the accuracy and the favorite double" {
   var trainer = Trainer.new()
   expect trainer.press("").contains("You hit 90% of singles, 25% of doubles and 22% of trebles.")
   expect trainer.press(right).contains("31% of doubles")
   expect trainer.press(down + left).contains("‹ D15 ›")
   expect trainer.app.preferences.accuracy == 8
+}
+
+test "she types a target, and then what remains" {
+  var trainer = Trainer.new()
+  expect trainer.press("\rt1").contains("Target? T1")
+  thrown = trainer.press("\x7f\x7f3 ")
+  expect thrown.contains("What remains?") and trainer.dart().target == :single(3)
+
+  rest = trainer.dart().position.score - trainer.dart().hit.points()
+  corrected = trainer.press("999\r")
+  expect corrected.contains("Not 999.") and corrected.contains("= {rest}.")
+  expect trainer.position().score == rest and trainer.position().darts == 2
+}
+
+test "a bed that isn't on the board costs no dart" {
+  var trainer = Trainer.new()
+  expect trainer.press("\r\rt21\r").contains("There's no such bed.")
+  expect trainer.position().darts == 3 and not trainer.press("2").contains("no such bed")
+}
+
+test "a round is five scores, each played to its checkout" {
+  var trainer = Trainer.new()
+  for leg in 1..=5 {
+    expect trainer.press("\r").contains("Practice {leg} of 5")
+    expect 41 <= trainer.position().score <= 80
+    expect trainer.play_leg().contains("Game shot!")
+  }
+
+  _ = trainer.press("\r")
+  expect trainer.app.screen is not :play(_)
+}
+
+test "a hint follows the preferences of each new round" {
+  var trainer = Trainer.new()
+  expect not trainer.press("\r").contains("Try")
+  for keys in [right, down + right] {
+    hinted = trainer.press("\t\t\t\t\t{keys}\r?")
+    :play(play) = trainer.app.screen else panic("no round is being played")
+    expect play.coach.accuracy() == 8 and play.coach.favorite == trainer.app.preferences.favorite
+    expect hinted.contains("Try {trainer.advised_target().trim()} ")
+  }
+}
+
+fn large_digits(screen: Str) -> List<Char> { screen.char_list().filter(char => char is '━'..='╻') }
+
+test "the screen doesn't give away what remains" {
+  var trainer = Trainer.new()
+  trainer.app.preferences.scores = :top
+  for _ in 0..20 {
+    before = trainer.press(if trainer.app.screen is :play(_) { "" } else { "\r" })
+    thrown = trainer.press("t20\r")
+    expect not thrown.contains(trainer.right_count().trim())
+    expect large_digits(thrown) == large_digits(before)
+    expect large_digits(trainer.press(trainer.right_count())) != large_digits(before)
+    _ = trainer.press("\t")
+  }
 }

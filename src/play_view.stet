@@ -1,0 +1,139 @@
+// The screen on which she throws and counts.
+import extra/term_ui as ui
+import extra/tui { Run }
+import ./app { App, Play }
+import ./entry { Question }
+import ./look
+import ./round { Dart }
+import ./rules { Position }
+
+pub fn show(play: Play) {
+  round = play.round
+  ui.column(height: :fill, gap: 1, padding: (1, 0), () => {
+    ui.label("{round.kind.title} {round.leg + 1} of {round.starts.size}", style: look.muted)
+    match round.phase {
+      :aiming(position) => aiming(play, position)
+      :counting(dart) => counting(play, dart)
+      :leg_over | :round_over => if round.latest_dart() is some(dart) { leg_over(play, dart) }
+    }
+  })
+}
+
+pub fn handle_keys(edit app: App) {
+  if ui.is_pressed(:enter, help: "confirm") or ui.is_pressed(:char(' ')) { app.confirm() }
+  if edit app.screen is :play(play) {
+    for key in "0123456789sdtbSDTB".chars {
+      if ui.is_pressed(:char(key)) { play.type_key(key) }
+    }
+
+    if ui.is_pressed(:backspace) { play.entry.erase() }
+    if ui.is_pressed(:char('?'), help: "hint") { play.round.ask_for_hint() }
+  }
+
+  if ui.is_pressed(:tab, help: "skip score") { app.skip_score() }
+  if ui.is_pressed(:escape, help: "end round") { app.stop_round() }
+}
+
+fn aiming(play: Play, position: Position) {
+  latest = play.round.latest_dart()
+  scoreboard(position, position.darts)
+  message_area(() => {
+    if latest is some(dart) { marking(dart) }
+    if latest is not none and position.darts == rules.darts_per_turn { ui.label("New turn.") }
+  })
+
+  prompt(play, :target)
+  if play.is_entry_refused { ui.label("There's no such bed.", style: look.bad) }
+  if play.round.shows_hint {
+    ui.text("Try {look.route_text(position, play.coach.route(position))}.", style: look.warning)
+  }
+}
+
+// Nothing here may depend on the dart's outcome, or it would give the answer away.
+fn counting(play: Play, dart: Dart) {
+  scoreboard(dart.position, dart.position.darts - 1)
+  message_area(() => {
+    ui.label("You aimed at {dart.target.label()}.")
+    landed = if dart.hit is :miss { "It missed the board." } else { "It hit {dart.hit.label()}." }
+    style = if dart.hit == dart.target { look.good } else { look.warning }
+    ui.label(landed, style: tui.Style { ..style, bold: true })
+  })
+
+  prompt(play, :count)
+}
+
+fn leg_over(play: Play, last: Dart) {
+  next = last.position.after(last.hit)
+  ui.column(height: :fixed(scoreboard_rows), () => large_number(next?.score else 0))
+  message_area(() => marking(last))
+  ui.column(() => {
+    if next is none {
+      thrown = play.round.darts.count(dart => dart.leg == last.leg)
+      ui.label("Game shot! Out in {thrown.with_noun("dart", "darts")}.", style: look.accent)
+    } else {
+      ui.label("That ends the turn.", style: look.strong)
+    }
+
+    ui.label("Press Enter when you're ready.", style: look.muted)
+  })
+}
+
+const scoreboard_rows = 5
+
+fn scoreboard(position: Position, darts_in_hand: Size) {
+  ui.column(height: :fixed(scoreboard_rows), () => {
+    large_number(position.score)
+    darts = "▲ ".repeat(darts_in_hand) + "· ".repeat(rules.darts_per_turn - darts_in_hand)
+    ui.label("{darts} {darts_in_hand.with_noun("dart", "darts")} in hand")
+    ui.label("The turn began on {position.turn_start}.", style: look.muted)
+  })
+}
+
+// Its height is fixed, so that the prompt below it never moves.
+fn message_area(children: fn()) { ui.column(height: :fixed(4), children) }
+
+fn marking(dart: Dart) {
+  answer = dart.answer else return
+  if answer.is_right {
+    ui.label("Right.", style: look.good)
+  } else {
+    ui.label("Not {look.count_text(answer.count)}.", style: look.bad)
+  }
+
+  ui.text(look.working(dart))
+}
+
+fn prompt(play: Play, question: Question) {
+  (title, examples) = match question {
+    :target => ("Target?", "Such as 20, d16, t19, 25, bull")
+    :count => ("What remains?", "A number, or b for a bust")
+  }
+
+  ui.column(() => {
+    ui.styled_text([
+      Run { text: "{title} ", style: look.strong },
+      Run { text: "{play.entry.label(question)}_", style: look.accent },
+    ])
+    ui.label(examples, style: look.muted)
+  })
+}
+
+// The digits from 0 to 9, each three columns wide.
+const digit_rows = [
+  "┏━┓╺┓ ╺━┓╺━┓╻ ╻┏━╸┏━╸╺━┓┏━┓┏━┓",
+  "┃ ┃ ┃ ┏━┛ ━┫┗━┫┗━┓┣━┓  ┃┣━┫┗━┫",
+  "┗━┛╺┻╸┗━╸╺━┛  ╹╺━┛┗━┛  ╹┗━┛╺━┛",
+]
+
+fn large_number(number: Size) {
+  for row in digit_rows {
+    var line = ""
+    for digit in "{number}".bytes {
+      start = 3 * Int(digit - '0')
+      for char in row.char_list()[start..start + 3] { line.push_char(char) }
+      line.push(' ')
+    }
+
+    ui.label(line, style: look.accent)
+  }
+}

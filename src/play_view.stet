@@ -2,14 +2,33 @@
 import extra/term_ui as ui
 import extra/tui { Run }
 import ./app { App, Play }
+import ./board_picture
 import ./entry { Question }
 import ./look
 import ./round { Dart }
 import ./rules { Position }
 
 pub fn show(play: Play) {
+  landing = play.round.latest_dart()?.landing
+  ui.with_size((columns, rows) => ui.row(height: :fill, gap: 2, () => {
+    // A cell is about twice as tall as it's wide. The questions get their room first.
+    board_columns = min(2 * rows, columns - question_columns - 2)
+    if board_columns > 0 {
+      ui.canvas(
+        width: :fixed(board_columns),
+        (edit frame) => board_picture.draw(edit frame, landing),
+      )
+    }
+
+    questions(play)
+  }))
+}
+
+const question_columns = 32
+
+fn questions(play: Play) {
   round = play.round
-  ui.column(height: :fill, gap: 1, padding: (1, 0), () => {
+  ui.column(width: :fill, gap: 1, padding: (0, 1), () => {
     ui.label("{round.kind.title} {round.leg + 1} of {round.starts.size}", style: look.muted)
     match round.phase {
       :aiming(position) => aiming(play, position)

@@ -15,6 +15,8 @@ pub fn Coach.new(accuracy: Accuracy, favorite: Double) -> Coach {
 
 pub fn Coach.accuracy(self) -> Accuracy { @planner.accuracy }
 
+pub fn Coach.chances(self, target: Bed) -> [throwing.Chance] { @planner.chances(target) }
+
 pub fn Coach.forecast(self, position: Position, target: Bed) -> planner.Forecast {
   @planner.forecast(position, target)
 }

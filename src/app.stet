@@ -3,6 +3,7 @@ import random { Rng }
 import ./advice { Coach }
 import ./entry { Entry }
 import ./preferences { Field, Preferences, ScoreRange }
+import ./review { Finding }
 import ./round { Round }
 import ./rules { Position }
 import ./throwing
@@ -10,9 +11,17 @@ import ./throwing
 const scores_per_practice = 5
 
 // A round, and the coach for the preferences that it began with.
-pub data Play { round: Round, coach: Coach, entry: Entry, is_entry_refused: Bool = false }
+pub data Play {
+  round: Round,
+  coach: Coach,
+  entry: Entry,
+  is_entry_refused: Bool = false,
+  findings: List<Finding> = [],
+}
 
-pub type Screen = menu | play(Play)
+pub data Review { findings: List<Finding>, selected: Size } where selected < findings.size
+
+pub type Screen = menu | play(Play) | review(Review)
 
 pub type App {
   pub preferences: Preferences = Preferences {},
@@ -58,7 +67,7 @@ fn App.current_coach(edit self) -> Coach {
 // Answers the question with what has been typed, or moves on from a finished score.
 pub fn App.confirm(edit self) {
   if edit @screen is :play(play) { play.confirm(edit @rng, Clock.monotonic()) }
-  @leave_finished_round()
+  @follow_round()
 }
 
 pub fn App.skip_score(edit self) {
@@ -67,16 +76,29 @@ pub fn App.skip_score(edit self) {
     play.clear_entry()
   }
 
-  @leave_finished_round()
+  @follow_round()
 }
 
 pub fn App.stop_round(edit self) {
   if edit @screen is :play(play) { play.round.stop() }
-  @leave_finished_round()
+  @follow_round()
 }
 
-fn App.leave_finished_round(edit self) {
-  if @screen is :play(play) and play.round.phase is :round_over { @screen = :menu }
+// Examines the darts that the round has added, and opens the review if it's over.
+fn App.follow_round(edit self) {
+  :play(play) = edit @screen else return
+  for dart in play.round.darts[play.findings.size..] {
+    play.findings.push(review.examine(dart, play.coach, @preferences.time_limit()))
+  }
+
+  if play.round.phase is :round_over { @screen = review_screen(play.findings) }
+}
+
+// The review opens at the first dart that has something to teach.
+fn review_screen(take findings: List<Finding>) -> Screen {
+  if findings.is_empty() { return :menu }
+  first_lesson = findings.find_where(finding => not finding.is_fluent())
+  :review(Review { findings, selected: first_lesson else 0 })
 }
 
 pub fn Play.type_key(edit self, key: Char) {

@@ -17,6 +17,10 @@ pub fn percent(probability: F64) -> Text {
   if 0.0 < probability < 0.005 { "<1%" } else { "{(100.0 * probability).to_fixed(0)}%" }
 }
 
+pub fn position_text(position: Position) -> Text {
+  "{position.score} with {position.darts.with_noun("dart", "darts")}"
+}
+
 // Such as "T20 D8", or "T19 10, leaving 32".
 pub fn route_text(position: Position, route: [Bed]) -> Text {
   targets = route.map(bed => bed.label()).join(" ")

@@ -13,7 +13,7 @@ pub fn show(edit app: App) {
     preference_list(edit app)
   })
 
-  if ui.is_pressed(:enter, help: "practice") { app.start_practice() }
+  if ui.is_pressed(:enter, help: "practice") or ui.is_pressed(:char('p')) { app.start_practice() }
   if ui.is_pressed(:char('q'), help: "quit") { ui.quit() }
 }
 

@@ -3,6 +3,7 @@ import extra/term_ui as ui
 import ./app { App }
 import ./menu_view
 import ./play_view
+import ./review_view
 
 // This runs several times for each key, so the screens change the state only inside a handler.
 pub fn show(edit app: App) {
@@ -11,6 +12,14 @@ pub fn show(edit app: App) {
     :play(play) => {
       play_view.show(play)
       play_view.handle_keys(edit app)
+    }
+    :review(_) => {
+      if edit app.screen is :review(shown) { review_view.show(edit shown) }
+
+      // Enter does nothing here, so that pressing it once too often doesn't lose the review.
+      if ui.is_pressed(:char('p'), help: "practice") { app.start_practice() }
+      if ui.is_pressed(:escape, help: "menu") { app.screen = :menu }
+      if ui.is_pressed(:char('q'), help: "quit") { ui.quit() }
     }
   }
 

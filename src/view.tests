@@ -1,6 +1,9 @@
+import ./helpers { wait }
 import ./round { Dart, Round }
 import ./rules { Position }
 
+const escape = "\x1b"
+const up = "\x1b[A"
 const down = "\x1b[B"
 const right = "\x1b[C"
 const left = "\x1b[D"
@@ -86,8 +89,9 @@ test "a round is five scores, each played to its checkout" {
     expect trainer.play_leg().contains("Game shot!")
   }
 
-  _ = trainer.press("\r")
-  expect trainer.app.screen is not :play(_)
+  all = "{trainer.round().darts.size}/{trainer.round().darts.size}"
+  expect trainer.press("\r")
+    .contains("5 checkouts, {all} good targets, {all} right counts, 0 hesitations")
 }
 
 test "a hint follows the preferences of each new round" {
@@ -107,11 +111,29 @@ test "the screen doesn't give away what remains" {
   var trainer = Trainer.new()
   trainer.app.preferences.scores = :top
   for _ in 0..20 {
-    before = trainer.press(if trainer.app.screen is :play(_) { "" } else { "\r" })
+    before = trainer.press(if trainer.app.screen is :play(_) { "" } else { "p" })
     thrown = trainer.press("t20\r")
     expect not thrown.contains(trainer.right_count().trim())
     expect large_digits(thrown) == large_digits(before)
     expect large_digits(trainer.press(trainer.right_count())) != large_digits(before)
     _ = trainer.press("\t")
   }
+}
+
+test "the review opens at a poor, slow, miscounted dart, and the arrows show the others" {
+  var trainer = Trainer.new()
+  trainer.app.preferences.scores = :top
+  _ = trainer.press("\r")
+  first = trainer.position().score
+  _ = trainer.press(trainer.advised_target())
+  _ = trainer.press(trainer.right_count())
+  second = trainer.position().score
+  _ = wait(7s)
+
+  screen = trainer.press("1\r999\r{escape}")
+  expect screen.contains("0 checkouts, 1/2 good targets, 1/2 right counts, 1 hesitation")
+  expect screen.contains("7.0s!") and screen.contains("999 ✗") and screen.contains("+0.")
+  expect screen.contains("{second} with 2 darts")
+  expect trainer.press(up).contains("{first} with 3 darts")
+  expect trainer.press(escape).contains("Favorite double")
 }

@@ -1,0 +1,64 @@
+// Compares each dart of a round with the advice, and notes where she hesitated.
+import ./advice { Coach, Route, Verdict }
+import ./board { Bed }
+import ./planner { Forecast }
+import ./round { Dart }
+import ./rules { Position }
+
+pub data Choice { route: Route, forecast: Forecast }
+
+// A bed that the advised dart often strays into, and the route from there on.
+pub data Stray { probability: F64, route: Route }
+
+pub data Finding {
+  dart: Dart,
+  verdict: Verdict,
+  chosen: Choice,
+  advised: Choice,
+  strays: List<Stray>,
+  is_slow_aim: Bool,
+  is_slow_count: Bool,
+}
+
+const strays_shown = 2
+
+pub fn examine(dart: Dart, coach: Coach, time_limit: Duration) -> Finding {
+  claim result.dart.position == dart.position
+  claim result.has_hesitated()
+    == (dart.used_hint
+      or dart.aim_time > time_limit
+      or (dart.answer is some(answer) and answer.time > time_limit))
+
+  position = dart.position
+  advised = coach.route(position)[0]
+  near_misses = coach.chances(advised).filter(chance => chance.hit != advised)
+  Finding {
+    dart,
+    verdict: coach.judge(position, dart.target),
+    chosen: choice(coach, position, dart.target),
+    advised: choice(coach, position, advised),
+    strays: near_misses.first_items(strays_shown).map(chance => Stray {
+      probability: chance.probability,
+      route: coach.route_through(position, chance.hit),
+    }),
+    is_slow_aim: dart.aim_time > time_limit,
+    is_slow_count: dart.answer is some(answer) and answer.time > time_limit,
+  }
+}
+
+fn choice(coach: Coach, position: Position, target: Bed) -> Choice {
+  Choice {
+    route: coach.route_through(position, target),
+    forecast: coach.forecast(position, target),
+  }
+}
+
+pub fn Finding.has_hesitated(self) -> Bool { @is_slow_aim or @is_slow_count or @dart.used_hint }
+pub fn Finding.is_well_chosen(self) -> Bool { @verdict is not :costly(_) }
+pub fn Finding.is_well_counted(self) -> Bool { @dart.answer is some(answer) and answer.is_right }
+pub fn Finding.is_miscounted(self) -> Bool { @dart.answer is some(answer) and not answer.is_right }
+pub fn Finding.is_checkout(self) -> Bool { @dart.position.after(@dart.hit) is none }
+
+pub fn Finding.is_fluent(self) -> Bool {
+  @is_well_chosen() and @is_well_counted() and not @has_hesitated()
+}

@@ -1,0 +1,100 @@
+// The screen after a round: every dart, and a closer look at the one that's selected.
+import extra/term_ui as ui
+import extra/tui { Style }
+import ./app { Review }
+import ./look { percent }
+import ./review { Choice, Finding, Stray }
+import ./rules { Position }
+
+table Column | title: Str    | width: Size {
+  score      | "Score"       | 5
+  darts      | "Darts"       | 5
+  aimed      | "Aimed"       | 5
+  aim_time   | "Took"        | 6
+  advised    | "Advised"     | 14
+  verdict    | "Your choice" | 11
+  hit        | "Hit"         | 4
+  count      | "Count"       | 6
+  count_time | "Took"        | 6
+}
+
+pub fn show(edit shown: Review) {
+  findings = shown.findings
+  var selected = shown.selected
+  ui.panel("Review", height: :fill, padding: (1, 0), () => {
+    ui.label(summary(findings), style: look.accent)
+    columns =
+      Column.all.map(column => ui.TableColumn { title: column.title, width: :fixed(column.width) })
+    selected = ui.table_list("darts", columns, findings.size, selected, (row, column) => {
+      (text, style) = cell(findings[row], Column.all[column])
+      ui.label(text, style: style)
+    })
+  })
+
+  details(findings[selected])
+  shown.selected = selected
+}
+
+fn summary(findings: [Finding]) -> Text {
+  checkouts = findings.count(finding => finding.is_checkout()).with_noun("checkout", "checkouts")
+  choices = "{findings.count(finding => finding.is_well_chosen())}/{findings.size}"
+  answered = findings.count(finding => finding.dart.answer is not none)
+  counts = "{findings.count(finding => finding.is_well_counted())}/{answered}"
+  hesitations =
+    findings.count(finding => finding.has_hesitated()).with_noun("hesitation", "hesitations")
+  "{checkouts}, {choices} good targets, {counts} right counts, {hesitations}"
+}
+
+fn cell(finding: Finding, column: Column) -> (Text, Style) {
+  dart = finding.dart
+  match column {
+    :score => ("{dart.position.score}", look.strong)
+    :darts => ("▲".repeat(dart.position.darts), Style {})
+    :aimed => (dart.target.label(), Style {})
+    :aim_time if dart.used_hint => ("hint", look.warning)
+    :aim_time => time_cell(dart.aim_time, finding.is_slow_aim)
+    :advised => (finding.advised.route.map(bed => bed.label()).join(" "), Style {})
+    :verdict => match finding.verdict {
+      :advised => ("as advised", look.good)
+      :as_good => ("as good", look.good)
+      :costly(extra_turns) => ("+{extra_turns.to_fixed(2)} turns", look.warning)
+    }
+    :hit => (dart.hit.label(), if finding.is_checkout() { look.accent } else { Style {} })
+    :count => match dart.answer {
+      some(answer) if answer.is_right => (look.count_text(answer.count), Style {})
+      some(answer) => ("{look.count_text(answer.count)} ✗", look.bad)
+      none => ("", Style {})
+    }
+    :count_time => match dart.answer {
+      some(answer) => time_cell(answer.time, finding.is_slow_count)
+      none => ("", Style {})
+    }
+  }
+}
+
+fn time_cell(time: Duration, is_slow: Bool) -> (Text, Style) {
+  text: Text = if time > 1m { ">60s" } else { "{time.float_seconds().to_fixed(1)}s" }
+  if is_slow { ("{text}!", look.warning) } else { (text, Style {}) }
+}
+
+fn details(finding: Finding) {
+  position = finding.dart.position
+  ui.panel(look.position_text(position), height: :fixed(7), padding: (1, 0), () => {
+    ui.label("Yours    {choice_text(position, finding.chosen)}")
+    ui.label("Advised  {choice_text(position, finding.advised)}", style: look.strong)
+    for stray in finding.strays { ui.label("         {stray_text(position, stray)}") }
+    ui.label("Count    {look.working(finding.dart)}")
+  })
+}
+
+fn choice_text(position: Position, choice: Choice) -> Text {
+  route = look.route_text(position, choice.route).pad_end(26)
+  chance = percent(choice.forecast.finish_chance).pad_start(3)
+  "{route} {chance} this turn, {choice.forecast.turns.to_fixed(2)} turns on average"
+}
+
+fn stray_text(position: Position, stray: Stray) -> Text {
+  hit = stray.route[0]
+  event = if hit is :miss { "misses the board" } else { "hits {hit.label()}" }
+  "If it {event} ({percent(stray.probability)}): {look.route_text(position, stray.route)}"
+}

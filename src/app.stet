@@ -1,6 +1,7 @@
 // The state of the interface, and what the trainee can do to it.
 import random { Rng }
 import ./advice { Coach }
+import ./drills { Drills }
 import ./entry { Entry }
 import ./preferences { Field, Preferences, ScoreRange }
 import ./review { Finding }
@@ -25,6 +26,7 @@ pub type Screen = menu | play(Play) | review(Review)
 
 pub type App {
   pub preferences: Preferences = Preferences {},
+  pub readonly drills: Drills = Drills.new(),
   pub field: Field = :accuracy,
   pub screen: Screen = :menu,
   rng: Rng,
@@ -35,6 +37,13 @@ pub type App {
 pub fn App.new(seed: Int) -> App { App { rng: random.new(seed) } }
 
 pub fn App.start_practice(edit self) { @start(:practice, deal(@preferences.scores, edit @rng)) }
+
+// The order is shuffled, or the darts of one turn would come back in a row and prompt each other.
+pub fn App.start_drill(edit self) {
+  var starts = @drills.next_round()
+  @rng.shuffle(edit starts)
+  if not starts.is_empty() { @start(:drill, starts) }
+}
 
 fn deal(range: ScoreRange, edit rng: Rng) -> List<Position> {
   var finishes = List<Position>()
@@ -88,7 +97,9 @@ pub fn App.stop_round(edit self) {
 fn App.follow_round(edit self) {
   :play(play) = edit @screen else return
   for dart in play.round.darts[play.findings.size..] {
-    play.findings.push(review.examine(dart, play.coach, @preferences.time_limit()))
+    finding = review.examine(dart, play.coach, @preferences.time_limit())
+    @drills.record(finding)
+    play.findings.push(finding)
   }
 
   if play.round.phase is :round_over { @screen = review_screen(play.findings) }

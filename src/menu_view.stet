@@ -1,20 +1,46 @@
 // The first screen, where she sets her accuracy and starts a round.
 import extra/term_ui as ui
 import ./app { App }
+import ./drills { Drill }
 import ./look { percent }
 import ./preferences { Field, Preferences }
+import ./rules
 import ./throwing { hit_rate }
 
 pub fn show(edit app: App) {
-  ui.panel("Count Down and Check Out", height: :fill, gap: 1, padding: (2, 1), () => {
+  ui.panel("Count Down and Check Out", height: :fit, gap: 1, padding: (2, 1), () => {
     ui.text(
       "Reach exactly zero, ending on a double. Type a target, see where the dart lands, type what remains, and pick again."
     )
     preference_list(edit app)
   })
 
+  drill_list(app.drills.queue)
   if ui.is_pressed(:enter, help: "practice") or ui.is_pressed(:char('p')) { app.start_practice() }
+  drill_key(edit app)
   if ui.is_pressed(:char('q'), help: "quit") { ui.quit() }
+}
+
+pub fn drill_key(edit app: App) {
+  waiting = app.drills.queue.size
+  if waiting > 0 and ui.is_pressed(:char('d'), help: "drill ({waiting} waiting)") {
+    app.start_drill()
+  }
+}
+
+fn drill_list(queue: [Drill]) {
+  ui.panel("Scores to drill", height: :fill, padding: (2, 1), () => {
+    if queue.is_empty() {
+      ui.text("Scores that make you hesitate or miscount will wait here.", style: look.muted)
+    }
+
+    for darts in reverse 1..=rules.darts_per_turn {
+      scores =
+        queue.filter(drill => drill.position.darts == darts).map(drill => drill.position.score)
+      listed = scores.sorted().map(score => "{score}").join(" ")
+      if not scores.is_empty() { ui.text("With {darts.with_noun("dart", "darts")}: {listed}") }
+    }
+  })
 }
 
 fn preference_list(edit app: App) {

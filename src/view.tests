@@ -1,3 +1,4 @@
+import random
 import ./helpers { wait }
 import ./round { Dart, Round }
 import ./rules { Position }
@@ -136,4 +137,54 @@ test "the review opens at a poor, slow, miscounted dart, and the arrows show the
   expect screen.contains("{second} with 2 darts")
   expect trainer.press(up).contains("{first} with 3 darts")
   expect trainer.press(escape).contains("Favorite double")
+}
+
+test "a score that made her hesitate is drilled until she's quick" {
+  var trainer = Trainer.new()
+  expect trainer.press("d").contains("will wait here")
+  _ = trainer.press("\r")
+  hard = trainer.position()
+  _ = wait(6s)
+  expect trainer.press("20\r{escape}").contains("drill (1 waiting)")
+  expect trainer.press(escape).contains("With 3 darts: {hard.score}")
+
+  for _ in 0..2 {
+    expect trainer.press("d").contains("Drill 1 of 1") and trainer.position() == hard
+    _ = trainer.play_leg()
+    expect trainer.press("\r").contains("0 hesitations")
+  }
+
+  expect trainer.press(escape).contains("will wait here")
+}
+
+// Whole answers are here too, since single keys would rarely get far into a round.
+const inputs = [
+  "t20\r",
+  "d16\r",
+  "19\r",
+  "1\r",
+  "b\r",
+  "0\r",
+  "\r",
+  "\t",
+  "?",
+  "d",
+  "p",
+  "7",
+  "\x7f",
+  escape,
+  up,
+  down,
+  left,
+]
+
+test "any keys work on a screen of any size" {
+  var trainer = Trainer.new(each(1..4)), rng = random.new(each(1, 2))
+  for _ in 0..500 {
+    trainer.session.resize((rng.below(120), rng.below(40)))
+    _ = wait(1s * rng.below(7))
+    _ = trainer.press(inputs[rng.below(inputs.size)])
+  }
+
+  expect not trainer.app.drills.queue.is_empty()
 }

@@ -1,7 +1,7 @@
 # Notes
 
 ## Open questions
-- **Is anything kept between runs?** The spec doesn't say. Settings and drills are kept only if the trainee names a file.
+- **Is anything kept between runs?** The spec doesn't say. Preferences and drills are kept only if the trainee names a folder.
 - **What makes a route suit her?** The advice goes for the finish whenever the darts in hand allow one, as if an opponent were waiting on a double. Within that, it takes the fewest turns on average at her accuracy.
 - **What if the turn ends without a finish?** She plays on with three new darts, since a bust "restores the score".
 

@@ -4,6 +4,7 @@ import ./advice { Coach }
 import ./drills { Drills }
 import ./entry { Entry }
 import ./preferences { Field, Preferences, ScoreRange }
+import ./progress { Progress }
 import ./review { Finding }
 import ./round { Round }
 import ./rules { Position }
@@ -25,8 +26,8 @@ pub data Review { findings: List<Finding>, selected: Size } where selected < fin
 pub type Screen = menu | play(Play) | review(Review)
 
 pub type App {
-  pub preferences: Preferences = Preferences {},
-  pub readonly drills: Drills = Drills.new(),
+  pub preferences: Preferences,
+  pub readonly drills: Drills,
   pub field: Field = :accuracy,
   pub screen: Screen = :menu,
   rng: Rng,
@@ -34,7 +35,11 @@ pub type App {
   coach: Coach? = none,
 }
 
-pub fn App.new(seed: Int) -> App { App { rng: random.new(seed) } }
+pub fn App.new(start: Progress, seed: Int) -> App {
+  App { preferences: start.preferences, drills: start.drills, rng: random.new(seed) }
+}
+
+pub fn App.progress(self) -> Progress { Progress { preferences: @preferences, drills: @drills } }
 
 pub fn App.start_practice(edit self) { @start(:practice, deal(@preferences.scores, edit @rng)) }
 

@@ -1,4 +1,5 @@
 // The scores that she has stumbled over, waiting to be played again.
+import json { Json }
 import ./review { Finding }
 import ./rules { Position }
 
@@ -11,6 +12,7 @@ pub data Drill { position: Position, repeats_left: Repeats }
 
 // The one that has waited longest is first.
 pub type Drills { pub readonly queue: List<Drill> = [] }
+pub Drills is Json
 
 pub fn Drills.new() -> Drills { Drills {} }
 

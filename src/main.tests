@@ -1,37 +1,111 @@
-// These tests run the real main on a fake terminal. Time is simulated, so waiting takes no time.
-import sockets { FakeSignals }
-import system { FakeEnv, FakeLog, FakeStdin, FakeStdout }
-import unix { FakeTerminal }
+// These tests run the real main on a simulated machine, where waiting takes no time.
+import extra/tui
+import server/scenarios {
+  HostProcess, becomes_true, main_host, read_file, run_command, start_command, write_file,
+}
+import ./helpers { wait }
 
-with Env = FakeEnv.new(),
-  Log = FakeLog.new(),
-  Signals = FakeSignals.new(),
-  Stdin = FakeStdin { input: [], stays_open: true },
-  Stdout, Console = FakeStdout.new(),
-  Terminal = FakeTerminal.new()
+fn on_machine(scene: fn()) { scenarios.run(main, autostart: false, scene) }
 
-test "q quits, and the terminal is put back" {
-  // If the q were lost, the program would rightly keep running.
-  run_as_written()
-  Stdin.after(2s, "q")
-  expect main() == 0 and Terminal.mode is :normal
-  expect Stdout.out.contains("Count")
+fn screen(process: HostProcess) -> Text {
+  var pane = tui.Pane.new(80, 24, 0)
+  _ = pane.push(process.terminal_output().bytes)
+  pane.frame(0).text()
 }
 
-test "Ctrl-C isn't a success" {
-  run_as_written()
-  Stdin.after(1s, "\x03")
-  expect main() == 130
+// Types the keys, and waits for the screen to show the text.
+fn press(process: HostProcess, keys: Str, expected: Str) {
+  process.type_text(keys)
+  expect becomes_true(3s, () => screen(process).contains(expected))
 }
 
-test "the terminal is put back after SIGTERM" {
-  run_as_written()  // If the signal were lost, the program would rightly keep running.
-  Signals.after(1s, :term)
-  _ = main()
-  expect Terminal.mode is :normal and Signals.exit_signal == :term
+fn launch(arguments: Str) -> HostProcess {
+  process = start_command(arguments, has_terminal: true)
+  press(process, "", "Count Down and Check Out")
+  process
 }
 
-test "it says so if there's no terminal" {
-  Terminal.attached = false
-  expect main() == 1 and Log.lines.any(line => line.contains("can't use the terminal"))
+fn hesitate(process: HostProcess) {
+  press(process, "p", "Target?")
+  _ = wait(6s)
+  press(process, "20\r", "What remains?")
+}
+
+const right = "\x1b[C"
+const leave_full_screen = "\x1b[?1049l"
+
+test "q quits, Ctrl-C isn't a success, and the terminal is put back" with scenarios {
+  on_machine(
+    () => for (key, code) in [("q", 0), ("\x03", 130)] {
+      process = launch("")
+      process.type_text(key)
+      expect process.wait_for_exit(1s) == code
+      expect process.terminal_output().contains(leave_full_screen)
+    }
+  )
+}
+
+test "it says so if there's no terminal" with scenarios {
+  on_machine(() => {
+    ended = run_command("")
+    expect ended.exit_code == 1 and ended.stderr.contains("can't use the terminal")
+  })
+}
+
+test "after SIGTERM, the terminal is put back and the last hesitation is kept" with scenarios {
+  on_machine(() => {
+    first = launch("darts")
+    hesitate(first)
+    first.signal(:term)
+    expect first.wait_for_exit(5s) == 143 and first.terminal_output().contains(leave_full_screen)
+    press(launch("darts"), "d", "Drill 1 of 1")
+  })
+}
+
+test "a change is saved within a second or so, even if the program is killed" with scenarios {
+  on_machine(() => {
+    first = launch("darts")
+    press(first, right, "8 of 10")
+    _ = wait(2s)
+    first.signal(:kill)
+    press(launch("darts"), "", "8 of 10")
+    press(launch(""), "", "7 of 10")
+  })
+}
+
+test "a second copy can't use the same folder" with scenarios {
+  on_machine(() => {
+    first = launch("darts")
+    second = run_command("darts")
+    expect second.exit_code == 1 and second.stderr.contains("another copy is using that folder")
+    press(first, right, "8 of 10")
+  })
+}
+
+test "a damaged file is reported and left alone" with scenarios {
+  contents = each(
+    "shopping list",
+    `{"preferences":{"accuracy":11}}`,
+    `{"preferences":{"favorite":{"treble":20}}}`,
+    `{"drills":{"queue":[{"position":{"turn_start":5,"score":9,"darts":1},"repeats_left":1}]}}`,
+  )
+  on_machine(() => {
+    write_file("darts/progress.json", contents)
+    ended = run_command("darts")
+    expect ended.exit_code == 1 and ended.stderr.contains("can't read progress.json")
+    expect read_file("darts/progress.json") == contents
+  })
+}
+
+test "a full disk is reported, and the save is tried again" with scenarios {
+  has_room_later = each(false, true)
+  on_machine(() => {
+    process = launch("darts")
+    main_host().edit_disk(disk => disk.free_bytes = 0)
+    press(process, right, "Not saved")
+    if has_room_later { main_host().edit_disk(disk => disk.free_bytes = 1 << 20) }
+    process.type_text("q")
+    expect process.wait_for_exit(5s) == if has_room_later { 0 } else { 1 }
+    press(launch("darts"), "", if has_room_later { "8 of 10" } else { "7 of 10" })
+  })
 }

@@ -1,5 +1,6 @@
 import random
 import ./helpers { wait }
+import ./progress { Progress }
 import ./round { Dart, Round }
 import ./rules { Position }
 
@@ -13,7 +14,7 @@ const left = "\x1b[D"
 type Trainer { app: App, session: ui.Session }
 
 fn Trainer.new(seed: Int = 1) -> Trainer {
-  Trainer { app: App.new(seed), session: ui.Session.new((80, 24)) }
+  Trainer { app: App.new(Progress {}, seed), session: ui.Session.new((80, 24)) }
 }
 
 // Types the keys, and returns the text on the screen.

@@ -20,15 +20,17 @@ pub fn show(play: Play) {
       )
     }
 
-    questions(play)
+    questions(play, rows)
   }))
 }
 
 const question_columns = 32
+const rows_with_spacing = 19
 
-fn questions(play: Play) {
+fn questions(play: Play, rows: Size) {
   round = play.round
-  ui.column(width: :fill, gap: 1, padding: (0, 1), () => {
+  spacing: Size = if rows >= rows_with_spacing { 1 } else { 0 }
+  ui.column(width: :fill, gap: spacing, padding: (0, spacing), () => {
     ui.label("{round.kind.title} {round.leg + 1} of {round.starts.size}", style: look.muted)
     match round.phase {
       :aiming(position) => aiming(play, position)

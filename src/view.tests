@@ -189,3 +189,10 @@ test "any keys work on a screen of any size" {
 
   expect not trainer.app.drills.queue.is_empty()
 }
+
+test "the prompt and the hint fit a small terminal" {
+  var trainer = Trainer.new()
+  trainer.session.resize((40, 14))
+  screen = trainer.press("\r?")
+  expect screen.contains("Target?") and screen.contains("Try ")
+}

@@ -21,9 +21,11 @@ pub fn position_text(position: Position) -> Text {
   "{position.score} with {position.darts.with_noun("dart", "darts")}"
 }
 
+pub fn targets_text(route: [Bed]) -> Text { route.map(bed => bed.label()).join(" ") }
+
 // Such as "T20 D8", or "T19 10, leaving 32".
 pub fn route_text(position: Position, route: [Bed]) -> Text {
-  targets = route.map(bed => bed.label()).join(" ")
+  targets = targets_text(route)
   left = advice.score_after(position, route) else return targets
   is_bust = left != position.score - route.sum(bed => Int(bed.points()))
   if is_bust { "{targets}, a bust" } else { "{targets}, leaving {left}" }

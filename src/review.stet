@@ -4,11 +4,12 @@ import ./board { Bed }
 import ./planner { Forecast }
 import ./round { Dart }
 import ./rules { Position }
+import ./throwing { Chance }
 
 pub data Choice { route: Route, forecast: Forecast }
 
-// A bed that the advised dart often strays into, and the route from there on.
-pub data Stray { probability: F64, route: Route }
+// A bed that the advised dart often strays into, and the new route if the turn goes on.
+pub data Stray { chance: Chance, replan: Route? }
 
 pub data Finding {
   dart: Dart,
@@ -37,10 +38,7 @@ pub fn examine(dart: Dart, coach: Coach, time_limit: Duration) -> Finding {
     verdict: coach.judge(position, dart.target),
     chosen: choice(coach, position, dart.target),
     advised: choice(coach, position, advised),
-    strays: near_misses.first_items(strays_shown).map(chance => Stray {
-      probability: chance.probability,
-      route: coach.route_through(position, chance.hit),
-    }),
+    strays: near_misses.first_items(strays_shown).map(chance => stray(coach, position, chance)),
     is_slow_aim: dart.aim_time > time_limit,
     is_slow_count: dart.answer is some(answer) and answer.time > time_limit,
   }
@@ -51,6 +49,10 @@ fn choice(coach: Coach, position: Position, target: Bed) -> Choice {
     route: coach.route_through(position, target),
     forecast: coach.forecast(position, target),
   }
+}
+
+fn stray(coach: Coach, position: Position, chance: Chance) -> Stray {
+  Stray { chance, replan: position.later_in_turn(chance.hit).map(next => coach.route(next)) }
 }
 
 pub fn Finding.has_hesitated(self) -> Bool { @is_slow_aim or @is_slow_count or @dart.used_hint }

@@ -14,7 +14,7 @@ test "her route is set beside the advised one, with the way on from a stray" {
   expect finding.chosen.route == [:treble(15), :double(8)]
   expect finding.advised.route == [:treble(11), :double(14)]
   expect finding.advised.forecast.finish_chance > finding.chosen.forecast.finish_chance
-  expect finding.strays[0].route == [:single(11), :bull]
+  expect finding.strays[0].chance.hit == :single(11) and finding.strays[0].replan is some([:bull])
 }
 
 test "each question has the whole time limit" {

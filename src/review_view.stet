@@ -5,6 +5,8 @@ import ./app { Review }
 import ./look { percent }
 import ./review { Choice, Finding, Stray }
 import ./rules { Position }
+import ./throwing
+import ./board
 
 table Column | title: Str    | width: Size {
   score      | "Score"       | 5
@@ -53,7 +55,7 @@ fn cell(finding: Finding, column: Column) -> (Text, Style) {
     :aimed => (dart.target.label(), Style {})
     :aim_time if dart.used_hint => ("hint", look.warning)
     :aim_time => time_cell(dart.aim_time, finding.is_slow_aim)
-    :advised => (finding.advised.route.map(bed => bed.label()).join(" "), Style {})
+    :advised => (look.targets_text(finding.advised.route), Style {})
     :verdict => match finding.verdict {
       :advised => ("as advised", look.good)
       :as_good => ("as good", look.good)
@@ -94,7 +96,24 @@ fn choice_text(position: Position, choice: Choice) -> Text {
 }
 
 fn stray_text(position: Position, stray: Stray) -> Text {
-  hit = stray.route[0]
+  hit = stray.chance.hit
   event = if hit is :miss { "misses the board" } else { "hits {hit.label()}" }
-  "If it {event} ({percent(stray.probability)}): {look.route_text(position, stray.route)}"
+  result_text: Text = match rules.outcome(position.score, hit) {
+    :checked_out => "a lucky checkout"
+    :bust(_) => "bust, back to {position.turn_start}"
+    :leaves(score) => "{score} left"
+  }
+
+  var text = "If it {event} ({percent(stray.chance.probability)}): {result_text}"
+  if stray.replan is some(route) { text += ", so {look.targets_text(route)}" }
+  text
+}
+
+test "a stray is described by what it leaves" {
+  chance = throwing.Chance { hit: :single(5), probability: 0.1 }
+  expect stray_text(rules.new_turn(37), Stray { chance, replan: [board.Bed.double(16)] })
+    == "If it hits 5 (10%): 32 left, so D16"
+
+  expect stray_text(Position { turn_start: 16, score: 4, darts: 1 }, Stray { chance, replan: none })
+    == "If it hits 5 (10%): bust, back to 16"
 }

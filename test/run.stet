@@ -1,7 +1,8 @@
 // Types into the built program, PROGRAM, on a terminal of its own, and checks what it draws.
 //
-// Keep this to starting, a key or two and quitting. Test whole screens with a ui.Session.
+// It uses the lowest accuracy, which takes the most planning, and the highest scores.
 import exec
+import io
 import net
 import settings
 import tasks
@@ -15,6 +16,18 @@ fn wait_for(terminal: net.Conn, edit screen: tui.Pane, text: Str) {
   }
 }
 
+const steps = [
+  ("\x1b[D\x1b[D\x1b[D\x1b[D\x1b[D\x1b[D", "1 of 10"),
+  ("\x1b[B\x1b[B\x1b[C\x1b[C", "121 to 170"),
+  ("\r", "Target?"),
+  ("?", "Try "),
+  ("t20\r", "What remains?"),
+  ("999\r", "Not 999."),
+  ("\x1b", "0/1 right counts, 1 hesitation"),
+  ("d", "Drill 1 of 1"),
+  ("\x1b", "With 3 darts: 1"),
+]
+
 fn main() {
   program = settings.program("PROGRAM") else panic("PROGRAM isn't set")
   options = exec.Start {
@@ -25,16 +38,21 @@ fn main() {
     input_permit: exec.any_input(),
   }
 
-  // To pass arguments, write "{program} ARG" in place of `program`.
-  :started(child) = exec.start(program, options) else panic("it didn't start")
+  :started(child) = exec.start("{program} darts", options) else panic("it didn't start")
   terminal = Exec.stream(child, :input) else panic("it has no terminal")
   var screen = tui.Pane.new(80, 24, 0)
   wait_for(terminal, edit screen, "7 of 10")
-  terminal.add("\x1b[C".bytes)
-  wait_for(terminal, edit screen, "8 of 10")
+  for (keys, expected) in steps {
+    terminal.add(keys.bytes)
+    wait_for(terminal, edit screen, expected)
+  }
+
   terminal.add("q".bytes)
 
   // Read to the end, since it can't end while the terminal's buffer is full.
   while tasks.limit_waits(10s, () => terminal.next()) is not none {}
   if not exec.wait_for_end(child) is :exited(0) { panic("it didn't end cleanly") }
+  if not io.read_text("darts/progress.json").contains(`"repeats_left":2`) {
+    panic("it didn't save the drill")
+  }
 }

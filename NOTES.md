@@ -13,3 +13,17 @@
 5. My darts land as often as my accuracy says, and the advice uses the same odds.
 6. A score that made me hesitate stays in my drills until I've played it quickly and correctly.
 7. The screen never gives away what remains before I've typed it.
+
+## Other rules
+- The bull (50) is a double. The outer bull (25) isn't.
+- Practice deals five different scores that three darts can finish, so never 159, 162, 163, 165, 166, 168 or 169.
+- After a bust, typing the restored score is as right as `b`. Typing 1 or 0 is wrong.
+- A wrong count is corrected on the screen, and isn't asked again.
+- A target that isn't on the board costs no dart, but the clock keeps running. It doesn't run between scores.
+- A dart is aimed at the middle of its bed, and for a single, of the larger part. Darts never bounce out.
+- Targets within 0.06 turns of the best are equally good, and among those the advice leads to the favorite double. A choice that costs at most that much more than the advice is "as good".
+- The advice never busts on purpose, or passes up a finish. If she does, the review judges it by its turns, like any other choice.
+- A hint counts as a hesitation, and a miscount is drilled too. A score that's skipped before a dart is thrown at it isn't.
+- A drill is a score with a number of darts in hand, and is played to the end of that turn. A round has up to ten, those that have waited longest, in a random order.
+- A drill ends after two quick, well chosen and rightly counted darts at it, in practice or in a drill. A stumble starts it again, and a quick but costly choice counts neither way.
+- The program won't start on a folder that another copy is using, or whose progress.json is damaged. It leaves that file alone.

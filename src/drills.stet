@@ -24,14 +24,15 @@ fn Drill.covers(self, position: Position) -> Bool {
 // A hesitation or a miscount starts a drill afresh, and a fluent dart counts toward ending it.
 pub fn Drills.record(edit self, finding: Finding) {
   // A score that made her hesitate will be drilled.
-  claim if finding.has_hesitated() or finding.is_miscounted() {
+  claim if finding.has_hesitated() or finding.dart.answer?.is_right == false {
     @queue.last() == some(Drill { position: finding.dart.position, repeats_left: 2 })
   }
 
   // No drill is lost, unless this dart played it fluently.
   claim every drill in old @queue {
-    if drill.covers(finding.dart.position) {
-      finding.is_fluent() or (@queue.last() is some(kept) and kept.covers(drill.position))
+    played = finding.dart.position
+    if (drill.position.score, drill.position.darts) == (played.score, played.darts) {
+      finding.is_fluent() or (@queue.last() is some(kept) and kept.position == played)
     } else {
       @queue.has(drill)
     }

@@ -24,7 +24,7 @@ pub data Finding {
 const strays_shown = 2
 
 pub fn examine(dart: Dart, coach: Coach, time_limit: Duration) -> Finding {
-  claim result.dart.position == dart.position
+  claim identical(result.dart, dart)
   claim result.has_hesitated()
     == (dart.used_hint
       or dart.aim_time > time_limit
@@ -62,5 +62,9 @@ pub fn Finding.is_miscounted(self) -> Bool { @dart.answer is some(answer) and no
 pub fn Finding.is_checkout(self) -> Bool { @dart.position.after(@dart.hit) is none }
 
 pub fn Finding.is_fluent(self) -> Bool {
+  claim if result {
+    not @has_hesitated() and @dart.answer?.is_right == true and @verdict is :advised | :as_good
+  }
+
   @is_well_chosen() and @is_well_counted() and not @has_hesitated()
 }

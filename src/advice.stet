@@ -30,8 +30,9 @@ pub type Route = List<Bed> where not it.is_empty()
 // Whether hitting each target in turn takes the score to zero, with no bust and a double last.
 spec fn is_finish(score: Int, route: [Bed]) -> Bool {
   first = route.first() else return false
-  if route.size == 1 { return first.is_double() and first.points() == score }
-  score - first.points() >= 2 and is_finish(score - first.points(), route[1..])
+  left = score - board.worth(first)
+  if route.size == 1 { return left == 0 and board.counts_double(first) }
+  left >= 2 and is_finish(left, route[1..])
 }
 
 // Among the targets that are as good as the best, this prefers one that leads to the favorite.

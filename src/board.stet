@@ -32,7 +32,23 @@ pub fn Bed.index(self) -> Size {
   }
 }
 
+// What the rules of darts say that a bed is worth. Claims use this, and never `points`, so that a
+// slip in the code can't change them too.
+pub spec fn worth(bed: Bed) -> Int {
+  face: Int = match bed {
+    :single(number) | :double(number) | :treble(number) => number
+    :outer_bull | :bull => 25
+    :miss => 0
+  }
+
+  if bed is :treble(_) { 3 * face } else if counts_double(bed) { 2 * face } else { face }
+}
+
+pub spec fn counts_double(bed: Bed) -> Bool { bed is :double(_) or bed is :bull }
+
 pub fn Bed.points(self) -> Points {
+  claim result == worth(self)
+
   match self {
     :single(number) => number
     :double(number) => 2 * number

@@ -58,7 +58,7 @@ spec fn is_true_count(dart: Dart, count: Count) -> Bool {
   match count {
     :bust => is_bust
     :remains(left) if is_bust => left == dart.position.turn_start
-    :remains(left) => left + dart.hit.points() == dart.position.score
+    :remains(left) => left + board.worth(dart.hit) == dart.position.score
   }
 }
 

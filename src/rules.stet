@@ -20,9 +20,9 @@ pub type Bust = below_zero | left_one | no_double
 pub type Outcome = checked_out | bust(Bust) | leaves(Score)
 
 pub fn outcome(score: Score, hit: Bed) -> Outcome {
-  claim (result is :checked_out) == (hit.points() == score and hit.is_double())
+  claim (result is :checked_out) == (board.worth(hit) == score and board.counts_double(hit))
   claim (result is :bust(_)) == is_bust(score, hit)
-  claim if result is :leaves(rest) { rest == score - hit.points() }
+  claim if result is :leaves(rest) { rest == score - board.worth(hit) }
 
   left = score - hit.points()
   if left < 0 { return :bust(:below_zero) }
@@ -34,8 +34,8 @@ pub fn outcome(score: Score, hit: Bed) -> Outcome {
 }
 
 pub spec fn is_bust(score: Int, hit: Bed) -> Bool {
-  left = score - hit.points()
-  left < 0 or left == 1 or (left == 0 and not hit.is_double())
+  left = score - board.worth(hit)
+  left < 0 or left == 1 or (left == 0 and not board.counts_double(hit))
 }
 
 // Returns where the next dart is thrown from, or none after a checkout.
@@ -51,7 +51,7 @@ pub fn Position.after(self, hit: Bed) -> Position? {
 
   // Any other dart counts, and the third one ends the turn.
   claim if result is some(next) and not is_bust(@score, hit) {
-    next.score == @score - hit.points()
+    next.score == @score - board.worth(hit)
       and if @darts == 1 {
         next.darts == 3
       } else {

@@ -1,4 +1,8 @@
 import random
+import extra/tui
+import ./advice { Coach }
+import ./app { Play }
+import ./entry { Entry }
 import ./helpers { wait }
 import ./progress { Progress }
 import ./round { Dart, Round }
@@ -17,10 +21,29 @@ fn Trainer.new(seed: Int = 1) -> Trainer {
   Trainer { app: App.new(Progress {}, seed), session: ui.Session.new((80, 24)) }
 }
 
-// Types the keys, and returns the text on the screen.
-fn Trainer.press(edit self, keys: Str) -> Text {
+// Begins a round at this position. The seed alone decides how the darts scatter.
+fn Trainer.at(position: Position, kind: round.Kind, coach: Coach, seed: Int) -> Trainer {
+  var trainer = Trainer.new(seed)
+  played = Round.new(kind, [position], Clock.monotonic())
+  trainer.app.screen = :play(Play { round: played, coach, entry: Entry.new() })
+  trainer
+}
+
+fn Trainer.frame_after(edit self, keys: Str) -> tui.Frame {
   @session.send_keys(keys, uses_alt: false)
-  @session.render((edit provider) => with ui.View = edit provider { show(edit @app) }).text()
+  @session.render((edit provider) => with ui.View = edit provider { show(edit @app) })
+}
+
+// Types the keys, and returns the text on the screen.
+fn Trainer.press(edit self, keys: Str) -> Text { @frame_after(keys).text() }
+
+// Like `press`, but with each character's color and style.
+fn Trainer.cells_after(edit self, keys: Str) -> List<(Char, tui.Style)> {
+  frame = @frame_after(keys)
+  frame.runs().flat_map(row => {
+    cells = row.flat_map(run => run.text.char_list().map(char => (char, run.style)))
+    cells + List.filled(frame.columns - cells.size, (' ', tui.Style {}))
+  })
 }
 
 fn Trainer.round(self) -> Round {
@@ -120,6 +143,48 @@ test "the screen doesn't give away what remains" {
     expect large_digits(trainer.press(trainer.right_count())) != large_digits(before)
     _ = trainer.press("\t")
   }
+}
+
+// The same dart is thrown at 170, where nothing comes of it, and at the scores around its own
+// worth. Until the count is confirmed, the two screens may differ only as they did before the
+// throw.
+test "no cell or color gives away a bust, a checkout or what remains" {
+  darts: rules.Darts = each(1, 2, 3)
+  (kind, coach) = (each(round.Kind.all), Coach.new(10, :double(16)))
+  var outcomes = List<rules.Outcome>()
+  for seed, target in ["t20\r", "d16\r", "d20\r", "d1\r", "19\r", "25\r", "b\r"] {
+    var far = Trainer.at(Position { turn_start: 170, score: 170, darts }, kind, coach, seed)
+    far_before = far.cells_after("")
+    _ = far.press(target)
+    hit = far.dart().hit
+    for score in [-1, 0, 1, 2, 41].filter_map(rest => rules.Score.of(hit.points() + rest)) {
+      turn_start = if darts == 3 { score } else { score + 20 }
+      var near = Trainer.at(Position { turn_start, score, darts }, kind, coach, seed)
+      before = near.cells_after("")
+      expect near.press(target).contains("What remains?") and near.dart().hit == hit
+      outcomes.push(rules.outcome(score, hit))
+
+      // Nor does asking for a hint, confirming nothing, or trying the right count without Enter.
+      for keys in ["?\r{near.right_count().trim()}", "\x7f".repeat(3)] {
+        far_after = far.cells_after(keys)
+        for at, cell in near.cells_after(keys) {
+          expect cell == if before[at] == far_before[at] { far_after[at] } else { before[at] }
+        }
+      }
+
+      expect near.press(near.right_count()).contains("Right.")
+    }
+  }
+
+  expect outcomes.has(:checked_out) and outcomes.has(:leaves(2))
+  expect rules.Bust.all.all(reason => outcomes.has(:bust(reason)))
+}
+
+test "a hint that says what the dart would leave is gone when she counts" {
+  last_dart = Position { turn_start: 72, score: 52, darts: 1 }
+  var trainer = Trainer.at(last_dart, :practice, Coach.new(9, :double(16)), 1)
+  expect trainer.press("?").contains("Try 20, leaving 32.")
+  expect not trainer.press("20\r").contains("32") and trainer.right_count() == "32\r"
 }
 
 test "the review opens at a poor, slow, miscounted dart, and the arrows show the others" {

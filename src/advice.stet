@@ -35,6 +35,16 @@ spec fn is_finish(score: Int, route: [Bed]) -> Bool {
   left >= 2 and is_finish(left, route[1..])
 }
 
+// `can_finish` is a list of scores, and this shows that it leaves out none that has a finish.
+pub proof fn no_finish_is_overlooked(score: rules.Score, darts: rules.Darts, route: [Bed]) {
+  require route.size <= darts and is_finish(score, route)
+  claim rules.can_finish(score, darts)
+
+  if route.size > 1 {
+    no_finish_is_overlooked(score - board.worth(route[0]), darts - 1, route[1..])
+  }
+}
+
 // Among the targets that are as good as the best, this prefers one that leads to the favorite.
 pub fn Coach.route(self, position: Position) -> Route {
   claim result.size <= position.darts

@@ -41,7 +41,32 @@ pub fn App.new(start: Progress, seed: Int) -> App {
 
 pub fn App.progress(self) -> Progress { Progress { preferences: @preferences, drills: @drills } }
 
-pub fn App.start_practice(edit self) { @start(:practice, deal(@preferences.scores, edit @rng)) }
+// A whole turn, on a score in her range that three darts can finish.
+spec fn is_fair_start(start: Position, range: ScoreRange) -> Bool {
+  start.darts == 3
+    and range.lowest <= start.score <= range.highest
+    and start.score is not 159 | 162 | 163 | 165 | 166 | 168 | 169
+}
+
+spec fn are_different(starts: [Position]) -> Bool {
+  every later in 0..starts.size {
+    every earlier in 0..later { starts[earlier].score != starts[later].score }
+  }
+}
+
+pub spec fn is_fair_deal(starts: [Position], range: ScoreRange) -> Bool {
+  starts.size == 5
+    and are_different(starts)
+    and every start in starts { is_fair_start(start, range) }
+}
+
+pub fn App.start_practice(edit self) {
+  claim @screen is :play(play)
+    and play.round.kind is :practice
+    and is_fair_deal(play.round.starts, old @preferences.scores)
+
+  @start(:practice, deal(@preferences.scores, edit @rng))
+}
 
 // The order is shuffled, or the darts of one turn would come back in a row and prompt each other.
 pub fn App.start_drill(edit self) {
@@ -51,8 +76,14 @@ pub fn App.start_drill(edit self) {
 }
 
 fn deal(range: ScoreRange, edit rng: Rng) -> List<Position> {
+  claim is_fair_deal(result, range)
+
   var finishes = List<Position>()
   for score in range.lowest..=range.highest {
+    invariant finishes.size >= min(score - range.lowest, 5)
+    invariant every start in finishes { is_fair_start(start, range) and start.score < score }
+    invariant are_different(finishes)
+
     if rules.can_finish(score, rules.darts_per_turn) { finishes.push(rules.new_turn(score)) }
   }
 
@@ -68,6 +99,9 @@ fn App.start(edit self, kind: round.Kind, take starts: round.Starts) {
 }
 
 fn App.current_coach(edit self) -> Coach {
+  // A coach that was kept never brings an earlier round's preferences with it.
+  claim result.accuracy() == @preferences.accuracy and result.favorite == @preferences.favorite
+
   var coach = match @coach {
     some(kept) if kept.accuracy() == @preferences.accuracy => kept
     else => Coach.new(@preferences.accuracy, @preferences.favorite)

@@ -31,6 +31,12 @@ fn has_route(score: Int, darts: Int) -> Bool {
     )
 }
 
+test "only seven scores have no finish with three darts" {
+  for score in 2..=170 {
+    expect has_route(score, 3) == (score is not 159 | 162 | 163 | 165 | 166 | 168 | 169)
+  }
+}
+
 test "can_finish agrees with a search of every route" {
   for score in 2..=170 {
     for darts in 1..=3 { expect can_finish(score, darts) == has_route(score, darts) }

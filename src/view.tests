@@ -111,6 +111,7 @@ test "a round is five scores, each played to its checkout" {
   for leg in 1..=5 {
     expect trainer.press("\r").contains("Practice {leg} of 5")
     expect 41 <= trainer.position().score <= 80
+    expect trainer.position() == trainer.round().starts[leg - 1]
     expect trainer.play_leg().contains("Game shot!")
   }
 

@@ -1,3 +1,5 @@
+import ./helpers { play_dart }
+
 const no_finish = [159, 162, 163, 165, 166, 168, 169]
 
 test "practice deals every score of its range that can be finished, and no other" {
@@ -20,4 +22,27 @@ test "practice deals every score of its range that can be finished, and no other
   for score in 2..=170 {
     expect dealt.has(score) == (lowest <= score <= highest and not no_finish.has(score))
   }
+}
+
+test "a drill round has the ten that have waited longest, in a random order" {
+  waiting = List.filled_by(12, at => rules.new_turn(72 - at))
+  coach = Coach.new(9, :double(16))
+  var stumbles = Drills.new()
+  for position in waiting {
+    var played = Round.new(:practice, [position], Clock.monotonic())
+    play_dart(edit played, :single(20), :miss, :remains(999))
+    stumbles.record(review.examine(played.darts[0], coach, 5s))
+  }
+
+  var app = App.new(Progress { drills: stumbles }, 1)
+  var openings = Set<Position>()
+  for _ in 0..100 {
+    app.start_drill()
+    :play(play) = app.screen else panic("no round is being played")
+    expect play.round.kind is :drill
+    expect play.round.starts.sorted_by(start => -start.score) == waiting[..10]
+    openings.add(play.round.starts[0])
+  }
+
+  expect openings.size == 10
 }

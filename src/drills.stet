@@ -21,6 +21,16 @@ fn Drill.covers(self, position: Position) -> Bool {
   @position.score == position.score and @position.darts == position.darts
 }
 
+// The claims use this in place of `covers`, so that they check it.
+spec fn is_drill_for(drill: Drill, position: Position) -> Bool {
+  (drill.position.score, drill.position.darts) == (position.score, position.darts)
+}
+
+// How many fluent darts the drill at this position still needs, which is 0 if there's no drill.
+spec fn darts_owed(queue: [Drill], position: Position) -> Int {
+  queue.first_where(drill => is_drill_for(drill, position))?.repeats_left else 0
+}
+
 // A hesitation or a miscount starts a drill afresh, and a fluent dart counts toward ending it.
 pub fn Drills.record(edit self, finding: Finding) {
   // A score that made her hesitate will be drilled.
@@ -38,6 +48,22 @@ pub fn Drills.record(edit self, finding: Finding) {
     }
   }
 
+  // A stumble needs two fluent darts, each of them counts once, and no other dart counts at all.
+  spec owed_before = darts_owed(old @queue, finding.dart.position)
+  claim darts_owed(@queue, finding.dart.position)
+    == if finding.has_hesitated() or finding.dart.answer?.is_right == false {
+      2
+    } else if finding.is_fluent() {
+      max(owed_before - 1, 0)
+    } else {
+      owed_before
+    }
+
+  // The other drills stay as they were and in their order, and only this one may follow them.
+  spec others = (old @queue).filter(drill => not is_drill_for(drill, finding.dart.position))
+  claim @queue.first_items(others.size) == others and @queue.size <= others.size + 1
+  claim if @queue.get(others.size) is some(added) { added.position == finding.dart.position }
+
   position = finding.dart.position
   owed: Int = @queue.first_where(drill => drill.covers(position))?.repeats_left else 0
   @queue.retain(drill => not drill.covers(position))
@@ -52,6 +78,33 @@ pub fn Drills.record(edit self, finding: Finding) {
   if repeats_left > 0 { @queue.push(Drill { position, repeats_left }) }
 }
 
+// Nothing calls this. Its claim shows that one good dart never ends a drill, and two always do.
+pub fn lasts_two_darts(
+  take drills: Drills,
+  stumble: Finding,
+  first: Finding,
+  second: Finding,
+) -> Bool {
+  require stumble.has_hesitated() or stumble.dart.answer?.is_right == false
+  require first.is_fluent() and first.dart.position == stumble.dart.position
+  require second.is_fluent() and second.dart.position == stumble.dart.position
+  claim result
+
+  position = stumble.dart.position
+  drills.record(stumble)
+  drills.record(first)
+  is_kept = drills.queue.any(drill => drill.position == position)
+  drills.record(second)
+  is_kept
+    and drills.queue.all(
+      drill => (drill.position.score, drill.position.darts) != (position.score, position.darts)
+    )
+}
+
 pub fn Drills.next_round(self) -> List<Position> {
+  // A round has the ten drills at the front of the queue, or all that there are.
+  claim result.size == min(@queue.size, 10)
+  claim every at, position in result { position == @queue[at].position }
+
   @queue.first_items(scores_per_round).map(drill => drill.position)
 }

@@ -62,9 +62,8 @@ pub fn Finding.is_miscounted(self) -> Bool { @dart.answer is some(answer) and no
 pub fn Finding.is_checkout(self) -> Bool { @dart.position.after(@dart.hit) is none }
 
 pub fn Finding.is_fluent(self) -> Bool {
-  claim if result {
-    not @has_hesitated() and @dart.answer?.is_right == true and @verdict is :advised | :as_good
-  }
+  claim result
+    == (not @has_hesitated() and @dart.answer?.is_right == true and @verdict is :advised | :as_good)
 
   @is_well_chosen() and @is_well_counted() and not @has_hesitated()
 }

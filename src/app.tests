@@ -46,3 +46,21 @@ test "a drill round has the ten that have waited longest, in a random order" {
 
   expect openings.size == 10
 }
+
+test "darts land as often as the accuracy that she has set says" {
+  var app = App.new(Progress { preferences: Preferences { scores: :top } }, 1)
+  for accuracy in [2, 10, 7] {
+    app.preferences.accuracy = accuracy
+    app.start_practice()
+    :play(opening) = app.screen else panic("no round is being played")
+    var hits = 0, rng = random.new(accuracy)
+    for _ in 0..10_000 {
+      var play = copy opening
+      for key in "t20".chars { play.type_key(key) }
+      play.confirm(edit rng, Clock.monotonic())
+      if play.round.latest_dart()?.hit == :treble(20) { hits += 1 }
+    }
+
+    expect (F64(hits) / 10_000.0 - throwing.hit_rate(:treble(20), accuracy)).abs() < 0.012
+  }
+}

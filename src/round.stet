@@ -67,6 +67,12 @@ pub fn Round.ask_for_hint(edit self) {
 }
 
 pub fn Round.throw(edit self, target: Bed, landing: Point, now: MonotonicTime) {
+  // The dart that she counts is the one that was thrown, from where she stood.
+  claim @phase is :counting(thrown)
+    and old @phase is :aiming(from)
+    and (thrown.position, thrown.target, thrown.hit) == (from, target, geometry.bed_at(landing))
+    and thrown.used_hint == old @shows_hint
+
   :aiming(position) = @phase else panic("no target was asked for")
   dart = Dart {
     leg: @leg,

@@ -4,9 +4,11 @@ import ./advice { Coach }
 import ./app { Play }
 import ./entry { Entry }
 import ./helpers { wait }
+import ./preferences { Preferences }
 import ./progress { Progress }
 import ./round { Dart, Round }
 import ./rules { Position }
+import ./board
 
 const escape = "\x1b"
 const up = "\x1b[A"
@@ -222,6 +224,93 @@ test "a score that made her hesitate is drilled until she's quick" {
   }
 
   expect trainer.press(escape).contains("will wait here")
+}
+
+type Stumble = slow_aim | hint | costly_target | slow_count | miscount | skipped_count
+
+fn Trainer.costly_targets(self) -> List<board.Bed> {
+  :play(play) = @app.screen else panic("no round is being played")
+  board.targets.filter(bed => play.coach.judge(@position(), bed) is :costly(_))
+}
+
+// Plays one dart against a time limit of three seconds. Apart from the stumble, it's just in time.
+// Drawing can add a millisecond to the simulated clock, so review.tests tries the exact limit.
+fn Trainer.play_dart(edit self, stumble: Stumble?) {
+  target = if stumble == :costly_target {
+    "{@costly_targets()[0].label()}\r"
+  } else {
+    @advised_target()
+  }
+
+  if stumble == :hint { _ = @press("?") }
+  _ = wait(if stumble == :slow_aim { 3010ms } else { 2990ms })
+  _ = @press(target)
+  _ = wait(if stumble == :slow_count { 3010ms } else { 2990ms })
+  keys: Text = match stumble {
+    some(:miscount) => "999\r"
+    some(:skipped_count) => "\t"
+    else => @right_count()
+  }
+
+  _ = @press(keys)
+}
+
+test "the drills agree with a plain tally through rounds of practice and drills" {
+  seed = each(1..=3)
+  var trainer = Trainer.new(seed), rng = random.new(seed)
+  trainer.app.preferences = Preferences { accuracy: 9, scores: :low, hesitation_seconds: 3 }
+
+  // How many good darts are owed, by the score and the darts in hand.
+  var owed = Map<(Int, Int), Int>(), drills_ended = 0
+  for _ in 0..400 {
+    while not trainer.press("").contains("Target?") {
+      wants_drill = not owed.is_empty() and rng.below(3) > 0
+      _ = trainer.press(
+        if trainer.app.screen is :play(_) { "\r" } else if wants_drill { "d" } else { "p" }
+      )
+    }
+
+    key = (Int(trainer.position().score), Int(trainer.position().darts))
+    var stumble: Stumble? = if rng.below(3) == 0 { rng.choice(Stumble.all) } else { none }
+
+    // Where a bust loses next to nothing, as with the last dart on 3, no target may be costly.
+    if stumble == :costly_target and trainer.costly_targets().is_empty() { stumble = none }
+    trainer.play_dart(stumble)
+    match stumble {
+      some(:slow_aim | :hint | :slow_count | :miscount) => owed[key] = 2
+      some(:costly_target | :skipped_count) => {}
+      none if owed.get(key) == 2 => owed[key] = 1
+      none => if owed.swap_remove(key) is not none { drills_ended += 1 }
+    }
+
+    queue = trainer.app.drills.queue
+    expect queue.size == owed.size
+    for drill in queue {
+      expect owed.get((Int(drill.position.score), Int(drill.position.darts)))
+        == Int(drill.repeats_left)
+    }
+  }
+
+  expect drills_ended >= 10
+}
+
+test "the clock keeps running after a bed that isn't on the board" {
+  var trainer = Trainer.new()
+  _ = trainer.press("\r")
+  _ = wait(3s)
+  _ = trainer.press("t21\r")
+  _ = wait(3s)
+  _ = trainer.press("20\r")
+  expect trainer.dart().aim_time.seconds() == 6
+}
+
+test "a score that's skipped before its dart isn't drilled, or held against the next" {
+  var trainer = Trainer.new()
+  _ = trainer.press("\r?t1")
+  _ = wait(1m)
+  expect trainer.press("\t").contains("Target? _")
+  _ = trainer.play_leg()
+  expect trainer.app.drills.queue.is_empty()
 }
 
 // Whole answers are here too, since single keys would rarely get far into a round.

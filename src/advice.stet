@@ -21,7 +21,8 @@ pub fn Coach.forecast(self, position: Position, target: Bed) -> planner.Forecast
   @planner.forecast(position, target)
 }
 
-// Two targets count as equally good if they differ by no more than this many turns.
+// Two targets count as equally good if they differ by no more than this many turns. The claims
+// spell the number out, so that they check it.
 const leeway = 0.06
 
 // The targets for the rest of a turn, supposing that each one is hit.
@@ -50,6 +51,7 @@ pub fn Coach.route(self, position: Position) -> Route {
   claim result.size <= position.darts
   claim if rules.can_finish(position.score, position.darts) { is_finish(position.score, result) }
   claim not rules.is_bust(position.score, result[0])
+  claim @forecast(position, result[0]).turns <= @planner.best(position).turns + 0.06
 
   fewest_turns = @planner.best(position).turns
   good_targets = planner.candidates(position)
@@ -91,6 +93,16 @@ pub fn score_after(position: Position, route: [Bed]) -> rules.Score? {
 pub type Verdict = advised | as_good | costly(extra_turns: F64)
 
 pub fn Coach.judge(self, position: Position, target: Bed) -> Verdict {
+  claim (result is :advised) == (target == @route(position)[0])
+  claim {
+    extra = @forecast(position, target).turns - @forecast(position, @route(position)[0]).turns
+    match result {
+      :advised => true
+      :as_good => extra <= 0.06
+      :costly(shown) => not (extra <= 0.06) and identical(shown, extra)
+    }
+  }
+
   advised = @route(position)[0]
   if target == advised { return :advised }
   extra_turns = @forecast(position, target).turns - @forecast(position, advised).turns

@@ -54,3 +54,86 @@ test "following the advice checks out whenever that's possible, and never busts"
     }
   }
 }
+
+// The advice never busts on purpose or passes up a finish, and may choose any other target.
+fn allowed_targets(position: Position) -> List<Bed> {
+  finishing = board.targets.filter(bed => {
+    rest = position.score - bed.points()
+    (rest == 0 and bed is :double(_) | :bull)
+      or (rest >= 2 and position.darts > 1 and rules.can_finish(rest, position.darts - 1))
+  })
+
+  if not finishing.is_empty() { return finishing }
+  board.targets.filter(bed => position.score - bed.points() >= 2)
+}
+
+fn Coach.ends_on_favorite(self, position: Position, route: Route) -> Bool {
+  rest = position.score - route.sum(bed => Int(bed.points()))
+  if rest == 0 { route.last() == some(@favorite) } else { rest == @favorite.points() }
+}
+
+fn Coach.turns(self, position: Position, target: Bed) -> F64 { @forecast(position, target).turns }
+
+fn Coach.check_route(self, position: Position) {
+  ranked =
+    allowed_targets(position).map(bed => (bed, @turns(position, bed))).sorted_by(pair => pair.1)
+  fewest = ranked[0].1
+  expect @planner.best(position).turns == fewest
+
+  good = ranked.filter(((_, turns)) => turns <= fewest + 0.06)
+  favored =
+    good.first_where(((bed, _)) => @ends_on_favorite(position, @route_through(position, bed)))
+  route = @route(position)
+  expect good.any(((bed, _)) => bed == route[0])
+  expect @ends_on_favorite(position, route) == (favored is not none)
+
+  // Only the favorite is worth giving up any turns for, and no more of them than it takes.
+  expect @turns(position, route[0]) == (favored.map(pair => pair.1) else fewest)
+  if position.later_in_turn(route[0]) is some(next) { expect route[1..] == @route(next) }
+}
+
+test "advice is the best target, or the best that's as good and leads to the favorite" {
+  var coach = Coach.new(each(1..=10), :bull)
+  for favorite in board.targets.filter(bed => bed.is_double()) {
+    coach.favorite = favorite
+    for score in 2..=170 {
+      for darts in 1..=3 { coach.check_route(at(score, darts)) }
+    }
+  }
+}
+
+test "advice follows that rule whichever score the turn began on" {
+  coach = Coach.new(7, :double(16))
+  for turn_start in 2..=170 {
+    for score in 2..=turn_start {
+      for darts in 1..=2 { coach.check_route(Position { turn_start, score, darts }) }
+    }
+  }
+}
+
+test "a choice is as good up to 0.06 turns more than the advice, and costly beyond" {
+  (accuracy, favorite) = each((3, Bed.double(16)), (7, Bed.double(20)), (10, Bed.bull))
+  coach = Coach.new(accuracy, favorite)
+  var extras = List<F64>()
+  for score in 2..=170 {
+    for darts in 1..=3 {
+      position = at(score, darts)
+      advised = coach.route(position)[0]
+      for target in board.targets {
+        extra = coach.turns(position, target) - coach.turns(position, advised)
+        expected: Verdict = if target == advised {
+          :advised
+        } else if extra <= 0.06 {
+          :as_good
+        } else {
+          :costly(extra)
+        }
+
+        expect coach.judge(position, target) == expected
+        extras.push(extra)
+      }
+    }
+  }
+
+  expect extras.any(extra => 0.059 < extra < 0.06) and extras.any(extra => 0.06 < extra < 0.061)
+}

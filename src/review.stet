@@ -25,6 +25,7 @@ const strays_shown = 2
 
 pub fn examine(dart: Dart, coach: Coach, time_limit: Duration) -> Finding {
   claim identical(result.dart, dart)
+  claim identical(result.verdict, coach.judge(dart.position, dart.target))
   claim result.has_hesitated()
     == (dart.used_hint
       or dart.aim_time > time_limit

@@ -75,6 +75,16 @@ pub fn Coach.route_through(self, position: Position, target: Bed) -> Route {
   route
 }
 
+// The probability of checking out in this turn, if she throws at this target and then follows the
+// advice. The planner can't say, since a route to her favorite may be well off the best one's odds.
+pub fn Coach.finish_chance(self, position: Position, target: Bed) -> F64 {
+  useful = @chances(target).filter(chance => position.keeps_finish(chance.hit))
+  useful.sum(chance => match position.later_in_turn(chance.hit) {
+    some(next) => chance.probability * @finish_chance(next, @route(next)[0])
+    none => chance.probability
+  })
+}
+
 // Whether the route checks out on the favorite, or leaves it for the next turn.
 fn Coach.leads_to_favorite(self, position: Position, route: Route) -> Bool {
   match score_after(position, route) {

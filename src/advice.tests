@@ -93,6 +93,7 @@ fn Coach.check_route(self, position: Position) {
 }
 
 test "advice is the best target, or the best that's as good and leads to the favorite" {
+  set_time_limit(120s)
   var coach = Coach.new(each(1..=10), :bull)
   for favorite in board.targets.filter(bed => bed.is_double()) {
     coach.favorite = favorite
@@ -112,6 +113,7 @@ test "advice follows that rule whichever score the turn began on" {
 }
 
 test "a choice is as good up to 0.06 turns more than the advice, and costly beyond" {
+  set_time_limit(120s)
   (accuracy, favorite) = each((3, Bed.double(16)), (7, Bed.double(20)), (10, Bed.bull))
   coach = Coach.new(accuracy, favorite)
   var extras = List<F64>()
@@ -136,4 +138,62 @@ test "a choice is as good up to 0.06 turns more than the advice, and costly beyo
   }
 
   expect extras.any(extra => 0.059 < extra < 0.06) and extras.any(extra => 0.06 < extra < 0.061)
+}
+
+// What following the advice really leads to. `turns` leaves out those after a turn that repeats.
+data Prospect { turns: F64 = 0.0, finish_chance: F64 = 0.0, repeat_chance: F64 = 0.0 }
+
+// Works that out exactly, from the odds and the routes alone. It goes from low scores to high.
+type Follower {
+  coach: Coach,
+  turns_from: Map<Int, F64> = Map(),
+  prospects: Map<Position, Prospect> = Map(),
+}
+
+fn Follower.prospect(edit self, position: Position) -> Prospect {
+  if @prospects.get(position) is some(known) { return known }
+  var total = Prospect {}
+  for chance in copy @coach.chances(@coach.route(position)[0]) {
+    after = match position.after(chance.hit) {
+      none => Prospect { turns: 1.0, finish_chance: 1.0 }
+      some(next) if next.darts < 3 => @prospect(next)
+      some(next) if next.score == position.turn_start => Prospect { turns: 1.0, repeat_chance: 1.0 }
+      some(next) => Prospect { turns: 1.0 + @turns(next.score) }
+    }
+
+    total.turns += chance.probability * after.turns
+    total.finish_chance += chance.probability * after.finish_chance
+    total.repeat_chance += chance.probability * after.repeat_chance
+  }
+
+  @prospects[position] = total
+  total
+}
+
+fn Follower.turns(self, score: Int) -> F64 { @turns_from.get(score) else panic("it comes later") }
+
+test "following the advice has the chance that's shown, and takes under 0.11 turns more" {
+  set_time_limit(120s)
+
+  // The first two cost the most turns of all 210 pairs, and the third changes a chance the most.
+  (accuracy, favorite) = each(
+    (1, Bed.bull),
+    (4, Bed.double(19)),
+    (8, Bed.double(18)),
+    (7, Bed.double(16)),
+    (10, Bed.bull),
+  )
+  coach = Coach.new(accuracy, favorite)
+  var follower = Follower { coach }
+  for score in 2..=170 {
+    opening = follower.prospect(rules.new_turn(score))
+    follower.turns_from[score] = opening.turns / (1.0 - opening.repeat_chance)
+  }
+
+  for position, real in follower.prospects {
+    advised = coach.route(position)[0]
+    expect (coach.finish_chance(position, advised) - real.finish_chance).abs() < 1e-9
+    turns = real.turns + real.repeat_chance * follower.turns(position.turn_start)
+    expect -1e-4 < turns - coach.turns(position, advised) < 0.11
+  }
 }

@@ -9,8 +9,6 @@ import ./throwing { Accuracy, Chance }
 pub data Forecast {
   // The average number of turns until the checkout, including this one.
   turns: F64,
-  // The probability of checking out in this turn.
-  finish_chance: F64,
   // The probability that this turn ends on the score that it began with.
   repeat_chance: F64,
 }
@@ -60,11 +58,10 @@ pub fn Planner.chances(self, target: Bed) -> [Chance] { @odds[target.index()] }
 
 // What to expect from throwing at this target, and following the plan after it.
 pub fn Planner.forecast(self, position: Position, target: Bed) -> Forecast {
-  var total = Forecast { turns: 0.0, finish_chance: 0.0, repeat_chance: 0.0 }
+  var total = Forecast { turns: 0.0, repeat_chance: 0.0 }
   for chance in @chances(target) {
     after = @after_hit(position, chance.hit)
     total.turns += chance.probability * after.turns
-    total.finish_chance += chance.probability * after.finish_chance
     total.repeat_chance += chance.probability * after.repeat_chance
   }
 
@@ -83,15 +80,13 @@ pub fn Planner.best(self, position: Position) -> Forecast {
 }
 
 fn Planner.after_hit(self, position: Position, hit: Bed) -> Forecast {
-  next = position.after(hit)
-    else return Forecast { turns: 1.0, finish_chance: 1.0, repeat_chance: 0.0 }
+  next = position.after(hit) else return Forecast { turns: 1.0, repeat_chance: 0.0 }
   plan = @plans[next.turn_start - 2]
   match next.darts {
     1 => plan.with_one_dart[next.score - 2]
     2 => plan.with_two_darts[next.score - 2]
     else => Forecast {
       turns: 1.0 + plan.turns,
-      finish_chance: 0.0,
       repeat_chance: if next.score == position.turn_start { 1.0 } else { 0.0 },
     }
   }

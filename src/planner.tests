@@ -1,4 +1,5 @@
 import random
+import ./advice
 import ./geometry
 
 test "on 2, the turns needed follow from the odds of one dart" {
@@ -11,7 +12,8 @@ test "on 2, the turns needed follow from the odds of one dart" {
   // Any other bed busts, so a turn goes on only while its darts miss the board.
   per_turn = hit * (1.0 + off_board + off_board * off_board)
   forecast = planner.best(rules.new_turn(2))
-  expect (forecast.finish_chance - per_turn).abs() < 1e-9
+  coach = advice.Coach.new(5, :double(16))
+  expect (coach.finish_chance(rules.new_turn(2), :double(1)) - per_turn).abs() < 1e-9
   expect (forecast.turns - 1.0 / per_turn).abs() < 1e-4
 }
 
@@ -33,7 +35,6 @@ test "forecasts come true when the darts are really thrown" {
     legs = List.filled_by(5000, _ => turns_to_finish(planner, score, edit rng))
     forecast = planner.best(rules.new_turn(score))
     expect (F64(legs.sum()) / 5000.0 - forecast.turns).abs() < 0.08
-    expect (F64(legs.count(turns => turns == 1)) / 5000.0 - forecast.finish_chance).abs() < 0.02
   }
 }
 

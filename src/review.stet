@@ -1,12 +1,11 @@
 // Compares each dart of a round with the advice, and notes where she hesitated.
 import ./advice { Coach, Route, Verdict }
 import ./board { Bed }
-import ./planner { Forecast }
 import ./round { Dart }
 import ./rules { Position }
 import ./throwing { Chance }
 
-pub data Choice { route: Route, forecast: Forecast }
+pub data Choice { route: Route, turns: F64, finish_chance: F64 }
 
 // A bed that the advised dart often strays into, and the new route if the turn goes on.
 pub data Stray { chance: Chance, replan: Route? }
@@ -48,7 +47,8 @@ pub fn examine(dart: Dart, coach: Coach, time_limit: Duration) -> Finding {
 fn choice(coach: Coach, position: Position, target: Bed) -> Choice {
   Choice {
     route: coach.route_through(position, target),
-    forecast: coach.forecast(position, target),
+    turns: coach.forecast(position, target).turns,
+    finish_chance: coach.finish_chance(position, target),
   }
 }
 

@@ -1,3 +1,5 @@
+import random
+import ./geometry
 import ./helpers { middle_of, wait }
 import ./round { Round }
 
@@ -13,7 +15,7 @@ test "her route is set beside the advised one, with the way on from a stray" {
   finding = examine(dart_on_61(:treble(15), 1s, 1s), Coach.new(9, :double(16)), 5s)
   expect finding.chosen.route == [:treble(15), :double(8)]
   expect finding.advised.route == [:treble(11), :double(14)]
-  expect finding.advised.forecast.finish_chance > finding.chosen.forecast.finish_chance
+  expect finding.advised.finish_chance > finding.chosen.finish_chance
   expect finding.strays[0].chance.hit == :single(11) and finding.strays[0].replan is some([:bull])
 }
 
@@ -22,4 +24,52 @@ test "each question has the whole time limit" {
   expect not examine(dart_on_61(:bull, 5s, 5s), coach, 5s).has_hesitated()
   expect examine(dart_on_61(:bull, 5001ms, 1s), coach, 5s).has_hesitated()
   expect examine(dart_on_61(:bull, 1s, 5001ms), coach, 5s).has_hesitated()
+}
+
+fn finding_at(coach: Coach, position: Position, target: Bed) -> Finding {
+  var played = Round.new(:practice, [position], Clock.monotonic())
+  played.throw(target, middle_of(target), Clock.monotonic())
+  played.stop()
+  examine(played.darts[0], coach, 5s)
+}
+
+// Throws at the first target, and from then on at whatever is advised. Returns each leg's turns.
+fn throw_legs(coach: Coach, start: Position, first: Bed) -> List<Int> {
+  var rng = random.new(1), advised = Map<Position, Bed>()
+  List.filled_by(20_000, _ => {
+    var position = start, target = first, turns = 1
+    loop {
+      hit = geometry.bed_at(throwing.throw(target, coach.accuracy(), edit rng))
+      position = position.after(hit) else return turns
+      if position.darts == 3 { turns += 1 }
+      target = advised.get_or_insert_by(position, () => coach.route(position)[0])
+    }
+  })
+}
+
+test "the review's forecasts come true when she follows the advice that she's shown" {
+  // The first five are among those where a favorite takes the advice furthest from the plan.
+  (accuracy, favorite, position) = each(
+    (8, Bed.double(18), rules.new_turn(81)),
+    (8, Bed.double(5), rules.new_turn(89)),
+    (9, Bed.double(16), rules.new_turn(86)),
+    (4, Bed.double(4), rules.new_turn(24)),
+    (6, Bed.double(14), rules.new_turn(121)),
+    (7, Bed.double(16), rules.new_turn(5)),
+    (7, Bed.double(16), rules.new_turn(40)),
+    (7, Bed.double(16), rules.new_turn(81)),
+    (7, Bed.double(16), rules.new_turn(170)),
+    (10, Bed.bull, Position { turn_start: 81, score: 61, darts: 2 }),
+    (5, Bed.double(20), Position { turn_start: 100, score: 40, darts: 1 }),
+  )
+  coach = Coach.new(accuracy, favorite)
+  finding = finding_at(coach, position, :single(19))
+  for shown in [finding.advised, finding.chosen] {
+    legs = throw_legs(coach, position, shown.route[0])
+    finished = F64(legs.count(turns => turns == 1)) / F64(legs.size)
+    expect (finished - shown.finish_chance).abs() < 0.012
+
+    // This allows 0.05 for luck, beside the 0.11 that advice.tests finds a favorite can cost.
+    expect -0.05 < F64(legs.sum()) / F64(legs.size) - shown.turns < 0.16
+  }
 }

@@ -91,8 +91,8 @@ fn details(finding: Finding) {
 
 fn choice_text(position: Position, choice: Choice) -> Text {
   route = look.route_text(position, choice.route).pad_end(26)
-  chance = percent(choice.forecast.finish_chance).pad_start(3)
-  "{route} {chance} this turn, {choice.forecast.turns.to_fixed(2)} turns on average"
+  chance = percent(choice.finish_chance).pad_start(3)
+  "{route} {chance} this turn, {choice.turns.to_fixed(2)} turns on average"
 }
 
 fn stray_text(position: Position, stray: Stray) -> Text {

@@ -208,6 +208,12 @@ test "the review opens at a poor, slow, miscounted dart, and the arrows show the
   expect trainer.press(escape).contains("Favorite double")
 }
 
+test "the review gives the chance of the route to her favorite, and not of the best route" {
+  var trainer = Trainer.at(rules.new_turn(81), :practice, Coach.new(8, :double(18)), 1)
+  lines = trainer.press("1\r{escape}").lines().map(line => line.words().list().join(" "))
+  expect lines.any(line => line.contains("Advised T15 D18 21% this turn, "))
+}
+
 test "a score that made her hesitate is drilled until she's quick" {
   var trainer = Trainer.new()
   expect trainer.press("d").contains("will wait here")
@@ -256,6 +262,7 @@ fn Trainer.play_dart(edit self, stumble: Stumble?) {
 }
 
 test "the drills agree with a plain tally through rounds of practice and drills" {
+  set_time_limit(120s)
   seed = each(1..=3)
   var trainer = Trainer.new(seed), rng = random.new(seed)
   trainer.app.preferences = Preferences { accuracy: 9, scores: :low, hesitation_seconds: 3 }

@@ -3,7 +3,7 @@ import extra/tui
 import ./advice { Coach }
 import ./app { Play }
 import ./entry { Entry }
-import ./helpers { wait }
+import ./helpers { middle_of, wait }
 import ./preferences { Preferences }
 import ./progress { Progress }
 import ./round { Dart, Round }
@@ -135,6 +135,56 @@ test "a hint follows the preferences of each new round" {
 
 fn large_digits(screen: Str) -> List<Char> { screen.char_list().filter(char => char is '━'..='╻') }
 
+// Throws a dart that hits its target.
+fn Trainer.hit(edit self, target: board.Bed) {
+  :play(play) = edit @app.screen else panic("no round is being played")
+  play.round.throw(target, middle_of(target), Clock.monotonic())
+}
+
+// The strokes of each large digit, from the top row down.
+const strokes = [
+  "┏━┓┃ ┃┗━┛", "╺┓  ┃ ╺┻╸", "╺━┓┏━┛┗━╸", "╺━┓ ━┫╺━┛", "╻ ╻┗━┫  ╹", "┏━╸┗━┓╺━┛", "┏━╸┣━┓┗━┛",
+  "╺━┓  ┃  ╹", "┏━┓┣━┫┗━┛", "┏━┓┗━┫╺━┛",
+]
+
+fn shows_position(screen: Str, position: Position) -> Bool {
+  var drawn = List<Char>()
+  for row in 0..3 {
+    for digit in "{position.score}".bytes {
+      drawn.extend(strokes[Int(digit - '0')].char_list()[3 * row..3 * row + 3])
+    }
+  }
+
+  large_digits(screen) == drawn.filter(char => char != ' ')
+    and screen.count("▲") == position.darts
+    and screen.contains("The turn began on {position.turn_start}.")
+}
+
+test "the scoreboard shows each score and the darts in hand" {
+  coach = Coach.new(9, :double(16))
+  for score in 2..=170 {
+    position = Position { turn_start: 170, score, darts: 1 + score % 2 }
+    var trainer = Trainer.at(position, :practice, coach, 1)
+    expect shows_position(trainer.press(""), position)
+  }
+}
+
+test "a bust is explained, and the score goes back whatever she types" {
+  (hit, working) = each(
+    (board.Bed.treble(7), "20 - 21 = -1, below zero."),
+    (board.Bed.single(19), "20 - 19 = 1, which no double finishes."),
+    (board.Bed.single(20), "20 - 20 = 0, but not on a double."),
+  )
+  (keys, mark) = each(("b\r", "Right."), ("59\r", "Right."), ("20\r", "Not 20."), ("0\r", "Not 0."))
+  position = Position { turn_start: 59, score: 20, darts: each(1, 2) }
+  var trainer = Trainer.at(position, :practice, Coach.new(10, :double(16)), 1)
+  trainer.session.resize((130, 24))
+  trainer.hit(hit)
+  screen = trainer.press(keys)
+  expect screen.contains(mark) and screen.contains("{working} Bust: back to 59.")
+  expect shows_position(screen, rules.new_turn(59))
+}
+
 test "the screen doesn't give away what remains" {
   var trainer = Trainer.new()
   trainer.app.preferences.scores = :top
@@ -206,6 +256,18 @@ test "the review opens at a poor, slow, miscounted dart, and the arrows show the
   expect screen.contains("{second} with 2 darts")
   expect trainer.press(up).contains("{first} with 3 darts")
   expect trainer.press(escape).contains("Favorite double")
+}
+
+test "the review shows her route and its verdict beside the advised route" {
+  (keys, route, verdict) = each(
+    ("12", "12 D20", "as advised"),
+    ("20", "20 D16", "as good"),
+    ("t20", "T20, a bust", "+0.3"),
+  )
+  var trainer = Trainer.at(rules.new_turn(52), :practice, Coach.new(9, :double(20)), 1)
+  screen = trainer.press("{keys}\r{escape}").words().list().join(" ")
+  expect screen.contains("12 D20 {verdict}")
+  expect screen.contains("Yours {route} ") and screen.contains("Advised 12 D20 ")
 }
 
 test "the review gives the chance of the route to her favorite, and not of the best route" {

@@ -4,6 +4,8 @@
 - **Is anything kept between runs?** The spec doesn't say. Preferences and drills are kept only if the trainee names a folder.
 - **What makes a route suit her?** The advice goes for the finish whenever the darts in hand allow one, as if an opponent were waiting on a double. Within that, it takes the fewest turns on average at her accuracy.
 - **What if the turn ends without a finish?** She plays on with three new darts, since a bust "restores the score".
+- **Should "turns on average" count what her favorite costs on later darts?** It doesn't. It supposes the best targets after this dart, as the verdicts do, so following the advice can take about 0.1 turns more than the review says. Counting that would add up to half a second to the start of a round. The chance of finishing in this turn does follow the advice.
+- **May a hint say what a route leaves, given rule 7?** It does, as in "20, leaving 32", but only if she asks, and it's gone once the dart is thrown. The review also shows the sum for a dart whose count she gave up on.
 
 ## Rules that must always hold
 1. I check out exactly when a double or the bull takes me to zero, whichever route I chose.
@@ -21,7 +23,7 @@
 - A wrong count is corrected on the screen, and isn't asked again.
 - A target that isn't on the board costs no dart, but the clock keeps running. It doesn't run between scores.
 - A dart is aimed at the middle of its bed, and for a single, of the larger part. Darts never bounce out.
-- Targets within 0.06 turns of the best are equally good, and among those the advice leads to the favorite double. A choice that costs at most that much more than the advice is "as good".
+- Targets within 0.06 turns of the best are equally good, and among those the advice is the best that leads to the favorite double, if any does. A choice that costs at most that much more than the advice is "as good".
 - The advice never busts on purpose, or passes up a finish. If she does, the review judges it by its turns, like any other choice.
 - A hint counts as a hesitation, and a miscount is drilled too. A score that's skipped before a dart is thrown at it isn't.
 - A drill is a score with a number of darts in hand, and is played to the end of that turn. A round has up to ten, those that have waited longest, in a random order.

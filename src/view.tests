@@ -382,6 +382,16 @@ test "a score that's skipped before its dart isn't drilled, or held against the 
   expect trainer.app.drills.queue.is_empty()
 }
 
+test "a score that stumps her until she skips it is drilled" {
+  keys_before = each("\r", "\r20\r")
+  var trainer = Trainer.new()
+  _ = trainer.press(keys_before)
+  hard = trainer.round().starts[0]
+  _ = wait(1m)
+  _ = trainer.press("\t")
+  expect trainer.app.drills.next_round() == [hard]
+}
+
 // Whole answers are here too, since single keys would rarely get far into a round.
 const inputs = [
   "t20\r",

@@ -294,7 +294,16 @@ test "a score that made her hesitate is drilled until she's quick" {
   expect trainer.press(escape).contains("will wait here")
 }
 
-type Stumble = slow_aim | hint | costly_target | slow_count | miscount | skipped_count
+type Stumble =
+  | slow_aim
+  | hint
+  | costly_target
+  | slow_count
+  | miscount
+  | skipped_aim
+  | skipped_count
+  | slow_skipped_aim
+  | slow_skipped_count
 
 fn Trainer.costly_targets(self) -> List<board.Bed> {
   :play(play) = @app.screen else panic("no round is being played")
@@ -311,12 +320,13 @@ fn Trainer.play_dart(edit self, stumble: Stumble?) {
   }
 
   if stumble == :hint { _ = @press("?") }
-  _ = wait(if stumble == :slow_aim { 3010ms } else { 2990ms })
+  _ = wait(if stumble is some(:slow_aim | :slow_skipped_aim) { 3010ms } else { 2990ms })
+  if stumble is some(:skipped_aim | :slow_skipped_aim) { return @leave_question(:skip) }
   _ = @press(target)
-  _ = wait(if stumble == :slow_count { 3010ms } else { 2990ms })
+  _ = wait(if stumble is some(:slow_count | :slow_skipped_count) { 3010ms } else { 2990ms })
   keys: Text = match stumble {
     some(:miscount) => "999\r"
-    some(:skipped_count) => "\t"
+    some(:skipped_count | :slow_skipped_count) => "\t"
     else => @right_count()
   }
 
@@ -347,7 +357,8 @@ test "the drills agree with a plain tally through rounds of practice and drills"
     trainer.play_dart(stumble)
     match stumble {
       some(:slow_aim | :hint | :slow_count | :miscount) => owed[key] = 2
-      some(:costly_target | :skipped_count) => {}
+      some(:slow_skipped_aim | :slow_skipped_count) => owed[key] = 2
+      some(:costly_target | :skipped_aim | :skipped_count) => {}
       none if owed.get(key) == 2 => owed[key] = 1
       none => if owed.swap_remove(key) is not none { drills_ended += 1 }
     }
@@ -390,6 +401,36 @@ test "a score that stumps her until she skips it is drilled" {
   _ = wait(1m)
   _ = trainer.press("\t")
   expect trainer.app.drills.next_round() == [hard]
+}
+
+type WayOut = answer | skip | end_round | quit
+
+fn Trainer.leave_question(edit self, way: WayOut) {
+  match way {
+    :answer if @round().phase is :aiming(_) => _ = @press("{@advised_target()}{escape}")
+    :answer => _ = @press(@right_count())
+    :skip => _ = @press("\t")
+    :end_round => _ = @press(escape)
+    :quit => @app.stop_round()  // as main does after Ctrl-C or a signal
+  }
+}
+
+test "a score is drilled exactly when she hesitated, however she leaves the question" {
+  (kind, coach) = (each(round.Kind.all), Coach.new(9, :double(16)))
+  position = Position { turn_start: 61, score: 61, darts: each(1, 2, 3) }
+  for question in entry.Question.all {
+    for way in WayOut.all {
+      for (time, uses_hint) in [(4990ms, false), (5010ms, false), (1h, false), (1s, true)] {
+        var trainer = Trainer.at(position, kind, coach, 1)
+        if uses_hint { _ = trainer.press("?") }
+        if question is :count { _ = trainer.press(trainer.advised_target()) }
+        _ = wait(time)
+        trainer.leave_question(way)
+        expected: List<Position> = if time > 5s or uses_hint { [position] } else { [] }
+        expect trainer.app.drills.next_round() == expected
+      }
+    }
+  }
 }
 
 // Whole answers are here too, since single keys would rarely get far into a round.

@@ -25,7 +25,7 @@
 - A dart is aimed at the middle of its bed, and for a single, of the larger part. Darts never bounce out.
 - Targets within 0.06 turns of the best are equally good, and among those the advice is the best that leads to the favorite double, if any does. A choice that costs at most that much more than the advice is "as good".
 - The advice never busts on purpose, or passes up a finish. If she does, the review judges it by its turns, like any other choice.
-- A hint counts as a hesitation, and a miscount is drilled too. A score that's skipped before a dart is thrown at it isn't.
+- A hint counts as a hesitation, and a miscount is drilled too. Leaving a question by Tab, Esc or quitting is a hesitation if its time had run out or she had asked for a hint, and otherwise isn't. The review lists only the darts that were thrown.
 - A drill is a score with a number of darts in hand, and is played to the end of that turn. A round has up to ten, those that have waited longest, in a random order.
 - A drill ends after two quick, well chosen and rightly counted darts at it, in practice or in a drill. A stumble starts it again, and a quick but costly choice counts neither way.
 - The program won't start on a folder that another copy is using, or whose progress.json is damaged. It leaves that file alone.

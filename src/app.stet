@@ -119,8 +119,10 @@ pub fn App.confirm(edit self) {
 }
 
 pub fn App.skip_score(edit self) {
+  now = Clock.monotonic()
+  @drill_if_stumped(now)
   if edit @screen is :play(play) {
-    play.round.next_leg(Clock.monotonic())
+    play.round.next_leg(now)
     play.clear_entry()
   }
 
@@ -128,8 +130,17 @@ pub fn App.skip_score(edit self) {
 }
 
 pub fn App.stop_round(edit self) {
-  if edit @screen is :play(play) { play.round.stop() }
+  now = Clock.monotonic()
+  @drill_if_stumped(now)
+  if edit @screen is :play(play) { play.round.stop(now) }
   @follow_round()
+}
+
+// Giving up on a target leaves no dart to examine, so that hesitation is recorded here.
+fn App.drill_if_stumped(edit self, now: MonotonicTime) {
+  :play(play) = @screen else return
+  position = play.round.stumped_at(now, @preferences.time_limit()) else return
+  @drills.restart(position)
 }
 
 // Examines the darts that the round has added, and opens the review if it's over.

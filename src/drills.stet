@@ -78,6 +78,16 @@ pub fn Drills.record(edit self, finding: Finding) {
   if repeats_left > 0 { @queue.push(Drill { position, repeats_left }) }
 }
 
+// Starts a drill afresh, for a score that she hesitated over and left without throwing.
+pub fn Drills.restart(edit self, position: Position) {
+  claim @queue
+    == (old @queue).filter(drill => not is_drill_for(drill, position))
+      + [Drill { position, repeats_left: 2 }]
+
+  @queue.retain(drill => not drill.covers(position))
+  @queue.push(Drill { position, repeats_left: repeats_needed })
+}
+
 // Nothing calls this. Its claim shows that one good dart never ends a drill, and two always do.
 pub fn lasts_two_darts(
   take drills: Drills,

@@ -62,7 +62,7 @@ fn train(start: Progress, folder: Path?) -> ui.Ending {
   // If a signal stopped the program, it exits by that signal once main has returned.
   if received is some(signal) { Signals.exit_with_signal(signal) }
 
-  // A dart that's still waiting for its count may have been a hesitation.
+  // She may have been hesitating over a question that's still open.
   state.app.stop_round()
   if folder is some(path) {
     state.save_changes(path) catch e { fail Failure { message: "can't save your progress: {e}" } }

@@ -62,6 +62,17 @@ test "after SIGTERM, the terminal is put back and the last hesitation is kept" w
   })
 }
 
+test "a score that she quits over is drilled in the next run" with scenarios {
+  on_machine(() => {
+    first = launch("darts")
+    press(first, "p", "Target?")
+    _ = wait(6s)
+    first.type_text("\x03")
+    expect first.wait_for_exit(5s) == 130
+    press(launch("darts"), "d", "Drill 1 of 1")
+  })
+}
+
 test "a change is saved within a second or so, even if the program is killed" with scenarios {
   on_machine(() => {
     first = launch("darts")

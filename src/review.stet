@@ -26,9 +26,7 @@ pub fn examine(dart: Dart, coach: Coach, time_limit: Duration) -> Finding {
   claim identical(result.dart, dart)
   claim identical(result.verdict, coach.judge(dart.position, dart.target))
   claim result.has_hesitated()
-    == (dart.used_hint
-      or dart.aim_time > time_limit
-      or (dart.answer is some(answer) and answer.time > time_limit))
+    == (dart.used_hint or dart.aim_time > time_limit or dart.count_time > time_limit)
 
   position = dart.position
   advised = coach.route(position)[0]
@@ -40,7 +38,7 @@ pub fn examine(dart: Dart, coach: Coach, time_limit: Duration) -> Finding {
     advised: choice(coach, position, advised),
     strays: near_misses.first_items(strays_shown).map(chance => stray(coach, position, chance)),
     is_slow_aim: dart.aim_time > time_limit,
-    is_slow_count: dart.answer is some(answer) and answer.time > time_limit,
+    is_slow_count: dart.count_time > time_limit,
   }
 }
 

@@ -29,7 +29,7 @@ test "each question has the whole time limit" {
 fn finding_at(coach: Coach, position: Position, target: Bed) -> Finding {
   var played = Round.new(:practice, [position], Clock.monotonic())
   played.throw(target, middle_of(target), Clock.monotonic())
-  played.stop()
+  played.stop(Clock.monotonic())
   examine(played.darts[0], coach, 5s)
 }
 

@@ -67,10 +67,7 @@ fn cell(finding: Finding, column: Column) -> (Text, Style) {
       some(answer) => ("{look.count_text(answer.count)} ✗", look.bad)
       none => ("", Style {})
     }
-    :count_time => match dart.answer {
-      some(answer) => time_cell(answer.time, finding.is_slow_count)
-      none => ("", Style {})
-    }
+    :count_time => time_cell(dart.count_time, finding.is_slow_count)
   }
 }
 

@@ -5,7 +5,7 @@ import ./entry { Count }
 import ./geometry { Point }
 import ./rules { Position }
 
-pub data Answer { count: Count, is_right: Bool, time: Duration }
+pub data Answer { count: Count, is_right: Bool }
 
 pub data Dart {
   // Which of the round's starting scores it was thrown for.
@@ -16,6 +16,8 @@ pub data Dart {
   used_hint: Bool,
   landing: Point,
   hit: Bed,
+  // How long she had the count before her, whether she answered it or gave up.
+  count_time: Duration = 0s,
   answer: Answer? = none,
 }
 
@@ -107,13 +109,8 @@ pub fn Round.answer(edit self, count: Count, now: MonotonicTime) {
   }
 
   :counting(dart) = @phase else panic("no count was asked for")
-  answer = Answer {
-    count,
-    is_right: is_right(dart.position, dart.hit, count),
-    time: now - @asked_at,
-  }
-
-  @darts.push(Dart { ..dart, answer })
+  answer = Answer { count, is_right: is_right(dart.position, dart.hit, count) }
+  @darts.push(Dart { ..dart, count_time: now - @asked_at, answer })
   next = match @kind {
     :practice => dart.position.after(dart.hit)
     :drill => dart.position.later_in_turn(dart.hit)
@@ -124,16 +121,22 @@ pub fn Round.answer(edit self, count: Count, now: MonotonicTime) {
 
 // Moves on to the next starting score, whether or not this one was finished.
 pub fn Round.next_leg(edit self, now: MonotonicTime) {
-  @stop()
+  @stop(now)
   if @starts.get(@leg + 1) is some(position) {
     @leg += 1
     @enter(:aiming(position), now)
   }
 }
 
-pub fn Round.stop(edit self) {
-  if @phase is :counting(dart) { @darts.push(dart) }
+pub fn Round.stop(edit self, now: MonotonicTime) {
+  if @phase is :counting(dart) { @darts.push(Dart { ..dart, count_time: now - @asked_at }) }
   @phase = :round_over
+}
+
+// Where she stands, if she has hesitated over the target and hasn't thrown yet.
+pub fn Round.stumped_at(self, now: MonotonicTime, time_limit: Duration) -> Position? {
+  :aiming(position) = @phase else return none
+  if @shows_hint or now - @asked_at > time_limit { position } else { none }
 }
 
 fn Round.enter(edit self, phase: Phase, now: MonotonicTime) {

@@ -13,7 +13,7 @@ test "a stray dart is counted, and she picks again from the real score" {
   play_dart(edit round, :single(19), :single(19), :remains(32))
   play_dart(edit round, :double(16), :double(16), :remains(0))
   expect round.phase is :leg_over and marks(round) == [false, true, true]
-  expect round.darts.all(dart => dart.aim_time == 2s and dart.answer?.time == 1s)
+  expect round.darts.all(dart => dart.aim_time == 2s and dart.count_time == 1s)
 }
 
 test "a bust is answered by calling it, or with the restored score" {
@@ -45,6 +45,7 @@ test "a dart that's skipped before its count is kept once, with no answer" {
   var round = round_of(:practice, [40])
   round.throw(:double(20), middle_of(:single(20)), wait(1s))
   round.next_leg(wait(1s))
-  round.stop()
+  round.stop(wait(1s))
   expect round.phase is :round_over and round.darts.size == 1 and marks(round).is_empty()
+  expect round.darts[0].count_time == 1s
 }

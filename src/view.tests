@@ -384,13 +384,13 @@ test "the clock keeps running after a bed that isn't on the board" {
   expect trainer.dart().aim_time.seconds() == 6
 }
 
-test "a score that's skipped before its dart isn't drilled, or held against the next" {
+test "a score that's skipped before its dart isn't held against the next" {
   var trainer = Trainer.new()
   _ = trainer.press("\r?t1")
   _ = wait(1m)
   expect trainer.press("\t").contains("Target? _")
   _ = trainer.play_leg()
-  expect trainer.app.drills.queue.is_empty()
+  expect trainer.app.drills.next_round() == [trainer.round().starts[0]]
 }
 
 test "a score that stumps her until she skips it is drilled" {
@@ -401,6 +401,14 @@ test "a score that stumps her until she skips it is drilled" {
   _ = wait(1m)
   _ = trainer.press("\t")
   expect trainer.app.drills.next_round() == [hard]
+}
+
+test "the review marks a count that she gave up on slowly" {
+  var trainer = Trainer.new()
+  _ = trainer.press("\r20\r")
+  _ = wait(7s)
+  screen = trainer.press(escape)
+  expect screen.contains("0/0 right counts, 1 hesitation") and screen.contains("7.0s!")
 }
 
 type WayOut = answer | skip | end_round | quit

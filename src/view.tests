@@ -108,6 +108,24 @@ test "a bed that isn't on the board costs no dart" {
   expect trainer.position().darts == 3 and not trainer.press("2").contains("no such bed")
 }
 
+test "a wrong count isn't marked right by leaving out some of its keys" {
+  (score, keys) = each((25, "-5"), (130, "1100"), (36, "d16"), (45, "2.5"))
+  var trainer = Trainer.at(rules.new_turn(score), :practice, Coach.new(10, :double(16)), 1)
+  trainer.hit(:single(20))
+  expect not trainer.press("{keys}\r").contains("Right.")
+}
+
+test "a dart isn't thrown at a bed other than the one that she spelled" {
+  (keys, meant) = each(
+    ("double16", board.Bed.double(16)),
+    ("treble20", board.Bed.treble(20)),
+    ("sb", board.Bed.outer_bull),
+  )
+  var trainer = Trainer.new()
+  _ = trainer.press("\r{keys}\r")
+  expect trainer.round().latest_dart() is none or trainer.dart().target == meant
+}
+
 test "a round is five scores, each played to its checkout" {
   var trainer = Trainer.new()
   for leg in 1..=5 {

@@ -126,6 +126,16 @@ test "a dart isn't thrown at a bed other than the one that she spelled" {
   expect trainer.round().latest_dart() is none or trainer.dart().target == meant
 }
 
+test "the prompt shows every character that she types" {
+  (keys_before, title) = each(("\r", "Target?"), ("\r20\r", "What remains?"))
+  var trainer = Trainer.new()
+  _ = trainer.press(keys_before)
+  for key in List.filled_by(94, at => Char(u8(33 + at))).filter(key => key != '?') + ['é'] {
+    expect trainer.press("1{key}23").contains("{title} 1{key.upper_ascii()}23_")
+    expect trainer.press("\x7f".repeat(4)).contains("{title} _")
+  }
+}
+
 test "a round is five scores, each played to its checkout" {
   var trainer = Trainer.new()
   for leg in 1..=5 {

@@ -164,7 +164,11 @@ fn review_screen(take findings: List<Finding>) -> Screen {
 
 pub fn Play.type_key(edit self, key: Char) {
   @is_entry_refused = false
-  if @round.question() is some(question) { @entry.type_key(question, key) }
+  if @round.question() is not none { @entry.type_key(key) }
+}
+
+pub fn Play.erase_key(edit self) {
+  if @round.question() is some(question) { @entry.erase(question) }
 }
 
 fn Play.clear_entry(edit self) { (@entry, @is_entry_refused) = (Entry.new(), false) }
@@ -178,6 +182,9 @@ fn Play.confirm(edit self, edit rng: Rng, now: MonotonicTime) {
       some(target) => @round.throw(target, throwing.throw(target, @coach.accuracy(), edit rng), now)
       none => @is_entry_refused = not typed.is_empty()
     }
-    :count => if typed.count() is some(count) { @round.answer(count, now) }
+    :count => match typed.count() {
+      some(count) => @round.answer(count, now)
+      none => @is_entry_refused = not typed.is_empty()
+    }
   }
 }

@@ -3,60 +3,69 @@ import ./board { Bed, Number }
 
 pub type Count = remains(Int) | bust
 
-pub table Question | letters: Str | meaning_of_b: Str {
-  target           | "SDTB"       | "Bull"
-  count            | "B"          | "Bust"
+// The word may be cut short, down to its B.
+pub table Question | word: Str | refusal: Str {
+  target           | "Bull"    | "There's no such bed."
+  count            | "Bust"    | "That isn't a count."
 }
 
 // No score is longer.
 const max_digits = 3
 
-// A letter, some digits, or both. B stands alone, for the bull or a bust.
-pub type Entry { letter: Char? = none, digits: Text = "" }
+// Every key is kept, in upper case, since leaving one out could turn the rest into another answer.
+pub type Entry { keys: Text = "" }
 
 pub fn Entry.new() -> Entry { Entry {} }
 
-pub fn Entry.is_empty(self) -> Bool { @letter is none and @digits.is_empty() }
+pub fn Entry.is_empty(self) -> Bool { @keys.is_empty() }
 
-// The letter may come before or after the digits. Other keys are ignored, so typing all of "bull"
-// or "bust" works too.
-pub fn Entry.type_key(edit self, question: Question, key: Char) {
-  letter = key.upper_ascii()
-  if question.letters.char_list().has(letter) {
-    @letter = letter
-    if letter == 'B' { @digits.clear() }
-  } else if key.is_digit() and @digits.size < max_digits {
-    if @letter == 'B' { @letter = none }
-    @digits.push_char(key)
-  }
+pub fn Entry.type_key(edit self, key: Char) { @keys.push_char(key.upper_ascii()) }
+
+fn Entry.is_word(self, question: Question) -> Bool {
+  not @is_empty() and question.word.upper_ascii().starts_with(@keys)
 }
 
-pub fn Entry.erase(edit self) {
-  if @digits.pop() is none { @letter = none }
+// The word is shown whole, so it's erased whole.
+pub fn Entry.erase(edit self, question: Question) {
+  if @is_word(question) { @keys.clear() } else { _ = @keys.pop() }
 }
 
 pub fn Entry.label(self, question: Question) -> Text {
-  match @letter {
-    some('B') => question.meaning_of_b
-    some(letter) => "{letter}{@digits}"
-    none => @digits
-  }
+  if @is_word(question) { question.word } else { @keys }
 }
 
 // Returns none if the board has no such bed.
 pub fn Entry.target(self) -> Bed? {
-  letter = @letter else 'S'
-  if letter == 'B' { return :bull }
-  match (letter, try @digits.to_int()) {
-    ('S', 25) => :outer_bull
-    ('S', 50) | ('D', 25) => :bull
-    ('D', number) => :double(try Number.of(number))
-    ('T', number) => :treble(try Number.of(number))
+  if @is_word(:target) or @keys == "DB" { return :bull }
+  if @keys == "SB" { return :outer_bull }
+  (ring, digits) = split_ring(@keys)
+  match (ring, try parse_number(digits)) {
+    ("S", 25) => :outer_bull
+    ("S", 50) | ("D", 25) => :bull
+    ("D", number) => :double(try Number.of(number))
+    ("T", number) => :treble(try Number.of(number))
     (_, number) => :single(try Number.of(number))
   }
 }
 
-// Returns none if nothing has been typed.
+// The ring's letter may come before or after the digits, and a single needs none.
+fn split_ring(keys: Str) -> (Str, Str) {
+  for ring in ["S", "D", "T"] {
+    if (keys.strip_prefix(ring) else keys.strip_suffix(ring)) is some(digits) {
+      return (ring, digits)
+    }
+  }
+
+  ("S", keys)
+}
+
+// Returns none if the keys are neither a number nor a bust.
 pub fn Entry.count(self) -> Count? {
-  if @letter == 'B' { :bust } else { :remains(try @digits.to_int()) }
+  if @is_word(:count) { return :bust }
+  if @keys.strip_prefix("-") is some(digits) { return :remains(-(try parse_number(digits))) }
+  :remains(try parse_number(@keys))
+}
+
+fn parse_number(digits: Str) -> Int? {
+  if digits.size <= max_digits { digits.parse_digits(10) } else { none }
 }

@@ -1,39 +1,46 @@
-fn typed(question: Question, keys: Str) -> Entry {
+fn typed(keys: Str) -> Entry {
   var entry = Entry.new()
-  for key in keys.chars { entry.type_key(question, key) }
+  for key in keys.chars { entry.type_key(key) }
   entry
 }
 
 test "every target can be typed as it's shown, in either case" {
   for target in board.targets {
-    expect typed(:target, target.label()).target() == target
-    expect typed(:target, target.label().lower_ascii()).label(:target) == target.label()
+    expect typed(target.label()).target() == target
+    expect typed(target.label().lower_ascii()).label(:target) == target.label()
   }
 }
 
 test "other usual ways to write a target" {
-  expect typed(:target, each("b", "50", "d25", "db")).target() == :bull
-  expect typed(:target, "s7").target() == :single(7)
-  expect typed(:target, "16d").target() == :double(16)
+  expect typed(each("b", "50", "d25", "db")).target() == :bull
+  expect typed("s7").target() == :single(7)
+  expect typed("16d").target() == :double(16)
 }
 
 test "a bed that isn't on the board is refused" {
-  expect typed(:target, each("", "0", "21", "t", "t25", "d50", "60", "200", "é")).target() is none
+  expect typed(each("", "0", "21", "t", "t25", "d50", "60", "200", "é")).target() is none
 }
 
 test "a count is a number or a bust" {
-  expect typed(:count, "110").count() == :remains(110)
-  expect typed(:count, each("b", "bust", "12b")).count() == :bust
-  expect typed(:count, "b0").count() == :remains(0)
-  expect typed(:count, "t").count() is none
+  expect typed("110").count() == :remains(110)
+  expect typed(each("b", "bust")).count() == :bust
+  expect typed(each("t", "12b", "b0", "bull", "1100")).count() is none
 }
 
 test "erasing takes off the digits, and then the letter" {
-  var entry = typed(:target, "t20")
+  var entry = typed("t20")
   for expected in ["T2", "T", "", ""] {
-    entry.erase()
+    entry.erase(:target)
     expect entry.label(:target) == expected
   }
+}
+
+test "a word is erased whole, however much of it was typed" {
+  (question, keys) =
+    each((Question.target, "bull"), (Question.target, "b"), (Question.count, "bus"))
+  var entry = typed(keys)
+  entry.erase(question)
+  expect entry.is_empty()
 }
 
 // The ways to write a number in at most three digits.
@@ -87,7 +94,7 @@ fn short_sequences() -> List<Text> {
 test "keys are read as just what they spell, or else refused" {
   (beds, counts) = (target_spellings(), count_spellings())
   for keys in short_sequences() + beds.keys() + counts.keys() {
-    expect (keys, typed(:target, keys).target()) == (keys, beds.get(keys))
-    expect (keys, typed(:count, keys).count()) == (keys, counts.get(keys))
+    expect (keys, typed(keys).target()) == (keys, beds.get(keys))
+    expect (keys, typed(keys).count()) == (keys, counts.get(keys))
   }
 }

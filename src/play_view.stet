@@ -43,12 +43,13 @@ fn questions(play: Play, rows: Size) {
 pub fn handle_keys(edit app: App) {
   if ui.is_pressed(:enter, help: "confirm") or ui.is_pressed(:char(' ')) { app.confirm() }
   if edit app.screen is :play(play) {
-    for key in "0123456789sdtbSDTB".chars {
-      if ui.is_pressed(:char(key)) { play.type_key(key) }
-    }
-
-    if ui.is_pressed(:backspace) { play.entry.erase() }
+    if ui.is_pressed(:backspace) { play.erase_key() }
     if ui.is_pressed(:char('?'), help: "hint") { play.round.ask_for_hint() }
+    ui.on_event(event => {
+      :key(:char(key), :plain) = event else return false
+      play.type_key(key)
+      true
+    })
   }
 
   if ui.is_pressed(:tab, help: "skip score") { app.skip_score() }
@@ -64,7 +65,6 @@ fn aiming(play: Play, position: Position) {
   })
 
   prompt(play, :target)
-  if play.is_entry_refused { ui.label("There's no such bed.", style: look.bad) }
   if play.round.shows_hint {
     ui.text("Try {look.route_text(position, play.coach.route(position))}.", style: look.warning)
   }
@@ -137,6 +137,8 @@ fn prompt(play: Play, question: Question) {
     ])
     ui.label(examples, style: look.muted)
   })
+
+  if play.is_entry_refused { ui.label(question.refusal, style: look.bad) }
 }
 
 // The digits from 0 to 9, each three columns wide.

@@ -126,6 +126,14 @@ test "a dart isn't thrown at a bed other than the one that she spelled" {
   expect trainer.round().latest_dart() is none or trainer.dart().target == meant
 }
 
+test "keys that aren't a count are refused, and she's asked again" {
+  var trainer = Trainer.new()
+  refused = trainer.press("\r20\rd16\r")
+  expect refused.contains("That isn't a count.") and refused.contains("What remains? _")
+  expect trainer.press(trainer.right_count()).contains("Right.")
+  expect trainer.app.drills.queue.is_empty()
+}
+
 test "the prompt shows every character that she types" {
   (keys_before, title) = each(("\r", "Target?"), ("\r20\r", "What remains?"))
   var trainer = Trainer.new()
@@ -245,8 +253,8 @@ test "no cell or color gives away a bust, a checkout or what remains" {
       expect near.press(target).contains("What remains?") and near.dart().hit == hit
       outcomes.push(rules.outcome(score, hit))
 
-      // Nor does asking for a hint, confirming nothing, or trying the right count without Enter.
-      for keys in ["?\r{near.right_count().trim()}", "\x7f".repeat(3)] {
+      // Nor does asking for a hint, confirming nothing or nonsense, or typing the right count.
+      for keys in ["x\r", "?\r{near.right_count().trim()}", "\x7f".repeat(3)] {
         far_after = far.cells_after(keys)
         for at, cell in near.cells_after(keys) {
           expect cell == if before[at] == far_before[at] { far_after[at] } else { before[at] }

@@ -74,6 +74,8 @@ pub fn Round.throw(edit self, target: Bed, landing: Point, now: MonotonicTime) {
     and old @phase is :aiming(from)
     and (thrown.position, thrown.target, thrown.hit) == (from, target, geometry.bed_at(landing))
     and thrown.used_hint == old @shows_hint
+    and thrown.aim_time == now - old @asked_at
+    and @asked_at == now
 
   :aiming(position) = @phase else panic("no target was asked for")
   dart = Dart {
@@ -97,10 +99,21 @@ pub fn Round.answer(edit self, count: Count, now: MonotonicTime) {
       and answer.is_right == is_true_count(dart, count)
   }
 
-  // Play goes on from the real score, whatever she typed, and practice ends only at a checkout.
+  // The review gets the dart that she threw, with the count that she gave and the time it took.
+  claim @darts.size == old @darts.size + 1
+  claim if old @phase is :counting(dart) {
+    @darts.last() is some(last)
+      and last.answer?.count == count
+      and identical(last, Dart { ..dart, count_time: now - old @asked_at, answer: last.answer })
+  }
+
+  // Play goes on from the real score, whatever she typed. Practice ends at a checkout, and a drill
+  // with its turn.
   claim if old @phase is :counting(dart) {
     if @phase is :aiming(next) {
       dart.position.after(dart.hit) == some(next)
+        and (@kind is :practice or next.darts < 3)
+        and @asked_at == now
     } else {
       @phase is :leg_over
         and (dart.position.after(dart.hit) is none
@@ -129,6 +142,12 @@ pub fn Round.next_leg(edit self, now: MonotonicTime) {
 }
 
 pub fn Round.stop(edit self, now: MonotonicTime) {
+  // Giving up on a count doesn't hide the dart, or how long she took.
+  claim if old @phase is :counting(dart) {
+    @darts.last() is some(last)
+      and identical(last, Dart { ..dart, count_time: now - old @asked_at })
+  }
+
   if @phase is :counting(dart) { @darts.push(Dart { ..dart, count_time: now - @asked_at }) }
   @phase = :round_over
 }

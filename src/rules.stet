@@ -72,6 +72,10 @@ pub fn Position.after(self, hit: Bed) -> Position? {
 
 // Like `after`, but also returns none if the dart ends the turn.
 pub fn Position.later_in_turn(self, hit: Bed) -> Position? {
+  // A turn ends at its last dart, a bust or a checkout, and at nothing else.
+  claim (result is none) == (@darts == 1 or @score - board.worth(hit) < 2)
+  claim if result is not none { result == @after(hit) }
+
   next = try @after(hit)
   if next.darts < @darts { next } else { none }
 }

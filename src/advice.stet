@@ -29,7 +29,7 @@ const leeway = 0.06
 pub type Route = List<Bed> where not it.is_empty()
 
 // Whether hitting each target in turn takes the score to zero, with no bust and a double last.
-spec fn is_finish(score: Int, route: [Bed]) -> Bool {
+pub spec fn is_finish(score: Int, route: [Bed]) -> Bool {
   first = route.first() else return false
   left = score - board.worth(first)
   if route.size == 1 { return left == 0 and board.counts_double(first) }
@@ -50,7 +50,7 @@ pub proof fn no_finish_is_overlooked(score: rules.Score, darts: rules.Darts, rou
 pub fn Coach.route(self, position: Position) -> Route {
   claim result.size <= position.darts
   claim if rules.can_finish(position.score, position.darts) { is_finish(position.score, result) }
-  claim not rules.is_bust(position.score, result[0])
+  claim planner.is_sensible(position, result[0])
   claim @forecast(position, result[0]).turns <= @planner.best(position).turns + 0.06
 
   fewest_turns = @planner.best(position).turns

@@ -28,6 +28,15 @@ pub fn examine(dart: Dart, coach: Coach, time_limit: Duration) -> Finding {
   claim result.has_hesitated()
     == (dart.used_hint or dart.aim_time > time_limit or dart.count_time > time_limit)
 
+  // The routes in the review begin with her target and the advised one, and the advised route
+  // finishes whenever any can.
+  claim result.chosen.route[0] == dart.target
+    and result.advised.route[0] == coach.route(dart.position)[0]
+  claim result.advised.route.size <= dart.position.darts
+  claim if rules.can_finish(dart.position.score, dart.position.darts) {
+    advice.is_finish(dart.position.score, result.advised.route)
+  }
+
   position = dart.position
   advised = coach.route(position)[0]
   near_misses = coach.chances(advised).filter(chance => chance.hit != advised)

@@ -1,0 +1,18 @@
+import ./drills { Drill }
+import ./rules { Position }
+
+// No preference here has its default.
+const sample = `{"preferences":{"accuracy":4,"favorite":"bull","scores":"top","hesitation_seconds":9},"drills":{"queue":[{"position":{"turn_start":44,"score":44,"darts":3},"repeats_left":1},{"position":{"turn_start":44,"score":19,"darts":2},"repeats_left":2}]}}`
+
+test "a saved file gives back every preference and drill, and is saved the same again" {
+  saved = json.decode_saved<Progress>(sample)
+  expect saved.preferences
+    == Preferences { accuracy: 4, favorite: :bull, scores: :top, hesitation_seconds: 9 }
+
+  expect saved.drills.queue == [
+    Drill { position: rules.new_turn(44), repeats_left: 1 },
+    Drill { position: Position { turn_start: 44, score: 19, darts: 2 }, repeats_left: 2 },
+  ]
+
+  expect json.encode(saved) == sample
+}

@@ -35,7 +35,8 @@ fn questions(play: Play, rows: Size) {
     match round.phase {
       :aiming(position) => aiming(play, position)
       :counting(dart) => counting(play, dart)
-      :leg_over | :round_over => if round.latest_dart() is some(dart) { leg_over(play, dart) }
+      :leg_over => leg_over(play, round.latest_dart() else panic("only a dart ends a score"))
+      :round_over => panic("a round that's over gives way to the review")
     }
   })
 }
@@ -114,7 +115,7 @@ fn scoreboard(position: Position, darts_in_hand: Size) {
 fn message_area(children: fn()) { ui.column(height: :fixed(4), children) }
 
 fn marking(dart: Dart) {
-  answer = dart.answer else return
+  answer = dart.answer else panic("play goes on only after a count")
   if answer.is_right {
     ui.label("Right.", style: look.good)
   } else {

@@ -22,7 +22,7 @@
 - Practice deals five different scores that three darts can finish, so never 159, 162, 163, 165, 166, 168 or 169.
 - After a bust, typing the restored score is as right as `b`. Typing 1, 0 or a negative number is wrong.
 - A wrong count is corrected on the screen, and isn't asked again.
-- A target may also be written as `s7`, `16d`, `50`, `db` or `sb`. A count is `b`, or a number of up to three digits.
+- A target may also be written as `s7`, `16d`, `50`, `bull`, `db` or `sb`. A count is `b`, `bust`, or a number of up to three digits.
 - Anything else is refused whole, and costs no dart and no miscount, but the clock keeps running. It doesn't run between scores.
 - A dart is aimed at the middle of its bed, and for a single, of the larger part. Darts never bounce out.
 - Targets within 0.06 turns of the best are equally good, and among those the advice is the best that leads to the favorite double, if any does. A choice that costs at most that much more than the advice is "as good".

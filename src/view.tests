@@ -2,6 +2,7 @@ import random
 import extra/tui
 import ./advice { Coach }
 import ./app { Play }
+import ./drills { Drills }
 import ./entry { Entry }
 import ./helpers { middle_of, wait }
 import ./preferences { Preferences }
@@ -475,6 +476,26 @@ test "a score is drilled exactly when she hesitated, however she leaves the ques
       }
     }
   }
+}
+
+// Begins a round of her only drill, which needs two good darts.
+fn Trainer.drilling(position: Position, preferences: Preferences) -> Trainer {
+  var trainer = Trainer.new(), drills = Drills.new()
+  drills.restart(position)
+  trainer.app = App.new(Progress { preferences, drills }, 1)
+  _ = trainer.press("d")
+  trainer
+}
+
+fn Trainer.darts_owed(self) -> List<Int> { @app.drills.queue.map(drill => Int(drill.repeats_left)) }
+
+test "aiming at a bust isn't a good target, and doesn't count toward ending the drill" {
+  last_dart = Position { turn_start: 26, score: 6, darts: 1 }
+  var trainer = Trainer.drilling(last_dart, Preferences { accuracy: 2 })
+  _ = trainer.press("t20\r")
+  screen = trainer.press("{trainer.right_count()}\r")
+  expect trainer.darts_owed() == [2]
+  expect screen.contains("would bust") and screen.contains("0/1 good targets")
 }
 
 // Whole answers are here too, since single keys would rarely get far into a round.

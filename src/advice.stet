@@ -113,6 +113,9 @@ pub fn Coach.judge(self, position: Position, target: Bed) -> Verdict {
     }
   }
 
+  // A target that would bust is never called good.
+  claim if result is :advised | :as_good { not rules.is_bust(position.score, target) }
+
   advised = @route(position)[0]
   if target == advised { return :advised }
   extra_turns = @forecast(position, target).turns - @forecast(position, advised).turns

@@ -1,6 +1,8 @@
 // The scores that she has stumbled over, waiting to be played again.
 import json { Json }
+import ./advice { Coach }
 import ./review { Finding }
+import ./round { Dart }
 import ./rules { Position }
 
 // Once could be luck, or a memory of the review.
@@ -109,6 +111,27 @@ pub fn lasts_two_darts(
     and drills.queue.all(
       drill => (drill.position.score, drill.position.darts) != (position.score, position.darts)
     )
+}
+
+// Nothing calls this either. Its claim shows that a dart aimed at a bust never brings its drill
+// nearer its end, and starts one only if she also hesitated or miscounted.
+pub fn after_aiming_at_bust(
+  take drills: Drills,
+  dart: Dart,
+  coach: Coach,
+  time_limit: Duration,
+) -> Drills {
+  proved require rules.is_bust(dart.position.score, dart.target)
+  spec is_slow = dart.aim_time > time_limit or dart.count_time > time_limit
+  claim darts_owed(result.queue, dart.position)
+    == if is_slow or dart.used_hint or dart.answer?.is_right == false {
+      2
+    } else {
+      darts_owed(old drills.queue, dart.position)
+    }
+
+  drills.record(review.examine(dart, coach, time_limit))
+  drills
 }
 
 pub fn Drills.next_round(self) -> List<Position> {

@@ -28,6 +28,9 @@ pub fn examine(dart: Dart, coach: Coach, time_limit: Duration) -> Finding {
   claim result.has_hesitated()
     == (dart.used_hint or dart.aim_time > time_limit or dart.count_time > time_limit)
 
+  // A target that would bust is never among her good targets, wherever the dart landed.
+  claim if result.is_well_chosen() { not rules.is_bust(dart.position.score, dart.target) }
+
   // The routes in the review begin with her target and the advised one, and the advised route
   // finishes whenever any can.
   claim result.chosen.route[0] == dart.target

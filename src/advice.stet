@@ -100,14 +100,15 @@ pub fn score_after(position: Position, route: [Bed]) -> rules.Score? {
   current.score
 }
 
-pub type Verdict = advised | as_good | costly(extra_turns: F64)
+pub type Verdict = advised | as_good | costly(extra_turns: F64) | would_bust
 
 pub fn Coach.judge(self, position: Position, target: Bed) -> Verdict {
   claim (result is :advised) == (target == @route(position)[0])
+  claim (result is :would_bust) == rules.is_bust(position.score, target)
   claim {
     extra = @forecast(position, target).turns - @forecast(position, @route(position)[0]).turns
     match result {
-      :advised => true
+      :advised | :would_bust => true
       :as_good => extra <= 0.06
       :costly(shown) => not (extra <= 0.06) and identical(shown, extra)
     }
@@ -118,6 +119,10 @@ pub fn Coach.judge(self, position: Position, target: Bed) -> Verdict {
 
   advised = @route(position)[0]
   if target == advised { return :advised }
+
+  // A bust may even save turns, but there's no telling one on purpose from a slip.
+  if rules.outcome(position.score, target) is :bust(_) { return :would_bust }
+
   extra_turns = @forecast(position, target).turns - @forecast(position, advised).turns
   if extra_turns <= leeway { :as_good } else { :costly(extra_turns) }
 }

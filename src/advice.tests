@@ -35,11 +35,21 @@ test "a choice is costly only if it's clearly worse than the advice" {
   expect coach.judge(at(52, 3), :single(12)) is :advised
   expect coach.judge(at(52, 3), :single(20)) is :as_good
 
-  // T20 throws the turn away whenever it's hit, which is about one time in three.
-  expect coach.judge(at(52, 3), :treble(20)) is :costly(extra) and 0.3 < extra < 0.4
+  // D1 leaves 50, which is hardly nearer a finish.
+  expect coach.judge(at(52, 3), :double(1)) is :costly(extra) and 0.2 < extra < 0.3
+}
 
-  // Going back to 32 beats being left on 2, though it's never advised.
-  expect coach.judge(Position { turn_start: 32, score: 3, darts: 1 }, :single(20)) is :as_good
+test "a target that would bust is called that, whatever it costs in turns" {
+  coach = Coach.new(9, :double(20))
+
+  // T20 throws the turn away whenever it's hit, which is about one time in three.
+  expect 0.3 < coach.turns(at(52, 3), :treble(20)) - coach.turns(at(52, 3), :single(12)) < 0.4
+  expect coach.judge(at(52, 3), :treble(20)) is :would_bust
+
+  // Going back to 32 beats being left on 2.
+  last_dart = Position { turn_start: 32, score: 3, darts: 1 }
+  expect coach.turns(last_dart, :single(20)) < coach.turns(last_dart, :single(1))
+  expect coach.judge(last_dart, :single(20)) is :would_bust
 }
 
 test "following the advice checks out whenever that's possible, and never busts" {
@@ -123,7 +133,10 @@ test "a choice is as good up to 0.06 turns more than the advice, and costly beyo
       advised = coach.route(position)[0]
       for target in board.targets {
         extra = coach.turns(position, target) - coach.turns(position, advised)
-        expected: Verdict = if target == advised {
+        rest = score - target.points()
+        expected: Verdict = if rest < 2 and not (rest == 0 and target is :double(_) | :bull) {
+          :would_bust
+        } else if target == advised {
           :advised
         } else if extra <= 0.06 {
           :as_good
@@ -132,7 +145,7 @@ test "a choice is as good up to 0.06 turns more than the advice, and costly beyo
         }
 
         expect coach.judge(position, target) == expected
-        extras.push(extra)
+        if expected is not :would_bust { extras.push(extra) }
       }
     }
   }

@@ -60,6 +60,7 @@ fn cell(finding: Finding, column: Column) -> (Text, Style) {
       :advised => ("as advised", look.good)
       :as_good => ("as good", look.good)
       :costly(extra_turns) => ("+{extra_turns.to_fixed(2)} turns", look.warning)
+      :would_bust => ("would bust", look.bad)
     }
     :hit => (dart.hit.label(), if finding.is_checkout() { look.accent } else { Style {} })
     :count => match dart.answer {

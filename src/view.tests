@@ -172,10 +172,10 @@ test "a hint follows the preferences of each new round" {
 
 fn large_digits(screen: Str) -> List<Char> { screen.char_list().filter(char => char is '━'..='╻') }
 
-// Throws a dart that hits its target.
-fn Trainer.hit(edit self, target: board.Bed) {
+// Throws a dart that hits this bed, which by default is its target.
+fn Trainer.hit(edit self, bed: board.Bed, aimed_at: board.Bed? = none) {
   :play(play) = edit @app.screen else panic("no round is being played")
-  play.round.throw(target, middle_of(target), Clock.monotonic())
+  play.round.throw(aimed_at else bed, middle_of(bed), Clock.monotonic())
 }
 
 // The strokes of each large digit, from the top row down.
@@ -299,7 +299,8 @@ test "the review shows her route and its verdict beside the advised route" {
   (keys, route, verdict) = each(
     ("12", "12 D20", "as advised"),
     ("20", "20 D16", "as good"),
-    ("t20", "T20, a bust", "+0.3"),
+    ("d1", "D1 10 D20", "+0.2"),
+    ("t20", "T20, a bust", "would bust"),
   )
   var trainer = Trainer.at(rules.new_turn(52), :practice, Coach.new(9, :double(20)), 1)
   screen = trainer.press("{keys}\r{escape}").words().list().join(" ")
@@ -335,6 +336,7 @@ type Stumble =
   | slow_aim
   | hint
   | costly_target
+  | busting_target
   | slow_count
   | miscount
   | skipped_aim
@@ -342,20 +344,23 @@ type Stumble =
   | slow_skipped_aim
   | slow_skipped_count
 
-fn Trainer.costly_targets(self) -> List<board.Bed> {
+// The keys for a target that makes this stumble, or none if no target does at her score.
+fn Trainer.target_for(self, stumble: Stumble?) -> Text? {
   :play(play) = @app.screen else panic("no round is being played")
-  board.targets.filter(bed => play.coach.judge(@position(), bed) is :costly(_))
+  target = try match stumble {
+    some(:costly_target) =>
+      board.targets.first_where(bed => play.coach.judge(@position(), bed) is :costly(_))
+    some(:busting_target) => board.targets.first_where(bed => bed.points() > @position().score)
+    else => return @advised_target()
+  }
+
+  "{target.label()}\r"
 }
 
 // Plays one dart against a time limit of three seconds. Apart from the stumble, it's just in time.
 // Drawing can add a millisecond to the simulated clock, so review.tests tries the exact limit.
 fn Trainer.play_dart(edit self, stumble: Stumble?) {
-  target = if stumble == :costly_target {
-    "{@costly_targets()[0].label()}\r"
-  } else {
-    @advised_target()
-  }
-
+  target = @target_for(stumble) else panic("no target makes that stumble")
   if stumble == :hint { _ = @press("?") }
   _ = wait(if stumble is some(:slow_aim | :slow_skipped_aim) { 3010ms } else { 2990ms })
   if stumble is some(:skipped_aim | :slow_skipped_aim) { return @leave_question(:skip) }
@@ -389,13 +394,13 @@ test "the drills agree with a plain tally through rounds of practice and drills"
     key = (Int(trainer.position().score), Int(trainer.position().darts))
     var stumble: Stumble? = if rng.below(3) == 0 { rng.choice(Stumble.all) } else { none }
 
-    // Where a bust loses next to nothing, as with the last dart on 3, no target may be costly.
-    if stumble == :costly_target and trainer.costly_targets().is_empty() { stumble = none }
+    // On a low score, such as 3, every poor target may be a bust.
+    if trainer.target_for(stumble) is none { stumble = none }
     trainer.play_dart(stumble)
     match stumble {
       some(:slow_aim | :hint | :slow_count | :miscount) => owed[key] = 2
       some(:slow_skipped_aim | :slow_skipped_count) => owed[key] = 2
-      some(:costly_target | :skipped_aim | :skipped_count) => {}
+      some(:costly_target | :busting_target | :skipped_aim | :skipped_count) => {}
       none if owed.get(key) == 2 => owed[key] = 1
       none => if owed.swap_remove(key) is not none { drills_ended += 1 }
     }
@@ -496,6 +501,40 @@ test "aiming at a bust isn't a good target, and doesn't count toward ending the 
   screen = trainer.press("{trainer.right_count()}\r")
   expect trainer.darts_owed() == [2]
   expect screen.contains("would bust") and screen.contains("0/1 good targets")
+}
+
+test "a target that leaves one, or zero without a double, would bust and starts no drill" {
+  coach = Coach.new(each(1..=10), :double(16))
+  for (score, keys) in [(17, "16\r"), (20, "20\r")] {
+    var trainer = Trainer.at(rules.new_turn(score), :practice, coach, 1)
+    _ = trainer.press(keys)
+    expect trainer.press("{trainer.right_count()}{escape}").contains("would bust")
+    expect trainer.darts_owed() == []
+  }
+}
+
+test "a lucky checkout counts, though its target would bust" {
+  var trainer = Trainer.drilling(rules.new_turn(2), Preferences {})
+  trainer.hit(:double(1), aimed_at: board.Bed.double(20))
+  expect trainer.press("0\r").contains("Game shot!")
+  screen = trainer.press("\r")
+  expect screen.contains("1 checkout, 0/1 good targets") and screen.contains("would bust")
+  expect screen.lines()
+    .any(line => line.contains("D20, a bust") and line.contains("turns on average"))
+  expect trainer.darts_owed() == [2]
+}
+
+test "a sound target is still good if it strays into a bust, or passes up a finish" {
+  (turn_start, score, target, hit, keys, verdict) = each(
+    (32, 3, board.Bed.single(1), board.Bed.single(20), "b\r", "as advised"),
+    (50, 50, board.Bed.single(18), board.Bed.single(18), "32\r", "as good"),
+  )
+  var trainer =
+    Trainer.drilling(Position { turn_start, score, darts: 1 }, Preferences { accuracy: 5 })
+  trainer.hit(hit, aimed_at: target)
+  screen = trainer.press("{keys}\r")
+  expect screen.contains(verdict) and screen.contains("1/1 good targets")
+  expect trainer.darts_owed() == [1]
 }
 
 // Whole answers are here too, since single keys would rarely get far into a round.

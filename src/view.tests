@@ -537,6 +537,26 @@ test "a sound target is still good if it strays into a bust, or passes up a fini
   expect trainer.darts_owed() == [1]
 }
 
+// The words of each line inside the review's two panels, with one space between them.
+fn panel_lines(screen: Str) -> List<Text> {
+  screen.lines()
+    .filter(line => line.starts_with("│"))
+    .map(line => line.replace("│", " ").words().list().join(" "))
+    .filter(line => not line.is_empty())
+}
+
+test "a score that stumps her until she skips it has a row in the review" {
+  var trainer = Trainer.drilling(rules.new_turn(81), Preferences { hesitation_seconds: 2 })
+  _ = wait(3s)
+  screen = trainer.press("\t")
+  expect trainer.app.screen is :review(_)
+  lines = panel_lines(screen)
+  expect lines[0] == "0 checkouts, 0/0 good targets, 0/0 right counts, 1 hesitation"
+  expect lines.filter(line => line.contains("▲")) == ["81 ▲▲▲ 3.0s! Bull 15 D8 no throw"]
+  expect trainer.darts_owed() == [2]
+  expect trainer.press("d?").contains("Try Bull 15 D8.")
+}
+
 // Whole answers are here too, since single keys would rarely get far into a round.
 const inputs = [
   "t20\r",

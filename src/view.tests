@@ -68,10 +68,12 @@ fn Trainer.right_count(self) -> Text {
   if rest > 1 or (rest == 0 and dart.hit is :double(_) | :bull) { "{rest}\r" } else { "b\r" }
 }
 
-fn Trainer.advised_target(self) -> Text {
+fn Trainer.advised_route(self) -> List<Text> {
   :play(play) = @app.screen else panic("no round is being played")
-  "{play.coach.route(@position())[0].label()}\r"
+  play.coach.route(@position()).map(bed => bed.label())
 }
+
+fn Trainer.advised_target(self) -> Text { "{@advised_route()[0]}\r" }
 
 // Follows the advice and counts correctly until the score is over. Returns the last screen.
 fn Trainer.play_leg(edit self) -> Text {
@@ -343,6 +345,7 @@ type Stumble =
   | skipped_count
   | slow_skipped_aim
   | slow_skipped_count
+  | hinted_skipped_aim
 
 // The keys for a target that makes this stumble, or none if no target does at her score.
 fn Trainer.target_for(self, stumble: Stumble?) -> Text? {
@@ -357,18 +360,30 @@ fn Trainer.target_for(self, stumble: Stumble?) -> Text? {
   "{target.label()}\r"
 }
 
+// Returns a stumble about one time in three.
+fn Trainer.draw_stumble(self, edit rng: random.Rng) -> Stumble? {
+  stumble: Stumble? = if rng.below(3) == 0 { rng.choice(Stumble.all) } else { none }
+
+  // On a low score, such as 3, every poor target may be a bust, and on a high one, none is.
+  if @target_for(stumble) is none { none } else { stumble }
+}
+
 // Plays one dart against a time limit of three seconds. Apart from the stumble, it's just in time.
 // Drawing can add a millisecond to the simulated clock, so review.tests tries the exact limit.
-fn Trainer.play_dart(edit self, stumble: Stumble?) {
+fn Trainer.play_dart(edit self, stumble: Stumble?, skip_key: Str = "\t") {
   target = @target_for(stumble) else panic("no target makes that stumble")
-  if stumble == :hint { _ = @press("?") }
+  if stumble is some(:hint | :hinted_skipped_aim) { _ = @press("?") }
   _ = wait(if stumble is some(:slow_aim | :slow_skipped_aim) { 3010ms } else { 2990ms })
-  if stumble is some(:skipped_aim | :slow_skipped_aim) { return @leave_question(:skip) }
+  if stumble is some(:skipped_aim | :slow_skipped_aim | :hinted_skipped_aim) {
+    _ = @press(skip_key)
+    return
+  }
+
   _ = @press(target)
   _ = wait(if stumble is some(:slow_count | :slow_skipped_count) { 3010ms } else { 2990ms })
   keys: Text = match stumble {
     some(:miscount) => "999\r"
-    some(:skipped_count | :slow_skipped_count) => "\t"
+    some(:skipped_count | :slow_skipped_count) => skip_key
     else => @right_count()
   }
 
@@ -392,14 +407,11 @@ test "the drills agree with a plain tally through rounds of practice and drills"
     }
 
     key = (Int(trainer.position().score), Int(trainer.position().darts))
-    var stumble: Stumble? = if rng.below(3) == 0 { rng.choice(Stumble.all) } else { none }
-
-    // On a low score, such as 3, every poor target may be a bust.
-    if trainer.target_for(stumble) is none { stumble = none }
+    stumble = trainer.draw_stumble(edit rng)
     trainer.play_dart(stumble)
     match stumble {
       some(:slow_aim | :hint | :slow_count | :miscount) => owed[key] = 2
-      some(:slow_skipped_aim | :slow_skipped_count) => owed[key] = 2
+      some(:slow_skipped_aim | :slow_skipped_count | :hinted_skipped_aim) => owed[key] = 2
       some(:costly_target | :busting_target | :skipped_aim | :skipped_count) => {}
       none if owed.get(key) == 2 => owed[key] = 1
       none => if owed.swap_remove(key) is not none { drills_ended += 1 }
@@ -555,6 +567,85 @@ test "a score that stumps her until she skips it has a row in the review" {
   expect lines.filter(line => line.contains("▲")) == ["81 ▲▲▲ 3.0s! Bull 15 D8 no throw"]
   expect trainer.darts_owed() == [2]
   expect trainer.press("d?").contains("Try Bull 15 D8.")
+}
+
+data ExpectedRow {
+  position: Position,
+  route: Text,
+  aim_time: Text,
+  is_thrown: Bool,
+  is_hesitation: Bool,
+  is_lesson: Bool,
+}
+
+// What the review should say about the question before her, if she makes this stumble at it.
+fn Trainer.expected_row(self, stumble: Stumble?) -> ExpectedRow? {
+  if stumble == :skipped_aim { return none }
+  aim_time = match stumble {
+    some(:hint | :hinted_skipped_aim) => "hint"
+    some(:slow_aim | :slow_skipped_aim) => "3.0s!"
+    else => "3.0s"
+  }
+
+  ExpectedRow {
+    position: @position(),
+    route: @advised_route().join(" "),
+    aim_time,
+    is_thrown: stumble is not some(:slow_skipped_aim | :hinted_skipped_aim),
+    is_hesitation: aim_time != "3.0s" or stumble is some(:slow_count | :slow_skipped_count),
+    is_lesson: stumble is not none,
+  }
+}
+
+fn ExpectedRow.check_selected(self, screen: Str) {
+  lines = panel_lines(screen)
+  (start, middle) = ("{@position.score} {"▲".repeat(@position.darts)} ", "{@aim_time} {@route} ")
+  if @is_thrown {
+    expect lines.any(
+      line => line.starts_with(start) and line.contains(middle) and not line.contains("no throw")
+    )
+  } else {
+    expect lines.has("{start}{middle}no throw")
+  }
+
+  expect screen.contains(" {@position.score} with {@position.darts} dart")
+  expect lines.any(line => line.starts_with("Advised {@route}") and line.ends_with("on average"))
+  expect lines.count(line => line.starts_with("If it ")) == 2
+  expect screen.contains("Yours") == @is_thrown and screen.contains(" = ") == @is_thrown
+}
+
+test "the review has each dart and each hesitation, in the order of play, and nothing else" {
+  set_time_limit(120s)
+  seed = each(1..=3)
+  var trainer = Trainer.new(seed), rng = random.new(seed)
+  trainer.app.preferences = Preferences { accuracy: 7, scores: :whole, hesitation_seconds: 3 }
+  for _ in 0..12 {
+    _ = trainer.press(if trainer.darts_owed().is_empty() or rng.below(2) == 0 { "p" } else { "d" })
+    var rows = List<ExpectedRow>()
+    while trainer.app.screen is :play(_) {
+      if trainer.round().phase is :leg_over {
+        _ = wait(1m)
+        _ = trainer.press(["\r", "\t", escape][rng.below(3)])
+        continue
+      }
+
+      stumble = trainer.draw_stumble(edit rng)
+      if trainer.expected_row(stumble) is some(row) { rows.push(row) }
+      trainer.play_dart(stumble, skip_key: if rng.below(3) == 0 { escape } else { "\t" })
+    }
+
+    expect (trainer.app.screen is :menu) == rows.is_empty()
+    if rows.is_empty() { continue }
+    screen = trainer.press("")
+    expect screen.contains("/{rows.count(row => row.is_thrown)} good targets")
+    expect screen.contains(" {rows.count(row => row.is_hesitation)} hesitation")
+    opening = rows.find_where(row => row.is_lesson) else 0
+    rows[opening].check_selected(screen)
+
+    rows[0].check_selected(trainer.press(up.repeat(opening)))
+    for row in rows[1..] { row.check_selected(trainer.press(down)) }
+    expect trainer.cells_after("") == trainer.cells_after(down)
+  }
 }
 
 // Whole answers are here too, since single keys would rarely get far into a round.

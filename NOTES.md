@@ -12,6 +12,7 @@ None.
 6. A score that made me hesitate stays in my drills until I've played it quickly and correctly.
 7. The screen never gives away what remains before I've typed it, with two exceptions: a hint that I ask for may say what its route leaves, and the review may show a sum that I gave up on.
 8. A target that would bust is never called good, and never brings a drill nearer its end.
+9. Every score that I hesitated over in a round is in its review with its advice, whether I threw or not.
 
 ## Other rules
 - The bull (50) is a double. The outer bull (25) isn't.
@@ -26,7 +27,8 @@ None.
 - The advice never busts on purpose, and goes for the finish whenever the darts in hand allow one. Within that, it takes the fewest turns on average at her accuracy.
 - A choice that passes up a finish is judged by its turns, since players do set up a better double.
 - "Turns on average" and the verdicts suppose the best targets after this dart, whatever her favorite would cost on them.
-- A hint counts as a hesitation, and a miscount is drilled too. Leaving a question by Tab, Esc or quitting is a hesitation if its time had run out or she had asked for a hint, and otherwise isn't. The review lists only the darts that were thrown.
+- A hint counts as a hesitation, and a miscount is drilled too. Leaving a question by Tab, Esc or quitting is a hesitation if its time had run out or she had asked for a hint, and otherwise isn't.
+- The review opens on the first row that isn't a quick, well chosen and rightly counted dart. A round with no rows ends at the menu.
 - A drill is a score with a number of darts in hand, and is played to the end of that turn. A round has up to ten, those that have waited longest, in a random order.
 - A drill ends after two quick, well chosen and rightly counted darts at it, in practice or in a drill. A stumble starts it again, and a quick choice that's costly or would bust counts neither way.
 - Preferences and drills are kept between runs only in a folder that she names.

@@ -5,7 +5,7 @@ import ./drills { Drills }
 import ./entry { Entry }
 import ./preferences { Field, Preferences, ScoreRange }
 import ./progress { Progress }
-import ./review { Finding }
+import ./review { Row }
 import ./round { Round }
 import ./rules { Position }
 import ./throwing
@@ -18,10 +18,11 @@ pub data Play {
   coach: Coach,
   entry: Entry,
   is_entry_refused: Bool = false,
-  findings: List<Finding> = [],
+  // For the review, in the order of play.
+  rows: List<Row> = [],
 }
 
-pub data Review { findings: List<Finding>, selected: Size } where selected < findings.size
+pub data Review { rows: List<Row>, selected: Size } where selected < rows.size
 
 pub type Screen = menu | play(Play) | review(Review)
 
@@ -120,7 +121,7 @@ pub fn App.confirm(edit self) {
 
 pub fn App.skip_score(edit self) {
   now = Clock.monotonic()
-  @drill_if_stumped(now)
+  @record_if_stumped(now)
   if edit @screen is :play(play) {
     play.round.next_leg(now)
     play.clear_entry()
@@ -131,35 +132,49 @@ pub fn App.skip_score(edit self) {
 
 pub fn App.stop_round(edit self) {
   now = Clock.monotonic()
-  @drill_if_stumped(now)
+  @record_if_stumped(now)
   if edit @screen is :play(play) { play.round.stop(now) }
   @follow_round()
 }
 
 // Giving up on a target leaves no dart to examine, so that hesitation is recorded here.
-fn App.drill_if_stumped(edit self, now: MonotonicTime) {
-  :play(play) = @screen else return
-  position = play.round.stumped_at(now, @preferences.time_limit()) else return
-  @drills.restart(position)
+fn App.record_if_stumped(edit self, now: MonotonicTime) {
+  // The score follows the earlier rows, with the route that a hint gives. Any other gets no row.
+  claim if old @screen is :play(before) {
+    @screen is :play(after) and match before.round.stumped_at(now, @preferences.time_limit()) {
+      some(open) =>
+        identical(after.rows, before.rows + [Row.no_throw(review.advise(open, before.coach))])
+      none => identical(after.rows, before.rows)
+    }
+  }
+
+  :play(play) = edit @screen else return
+  question = play.round.stumped_at(now, @preferences.time_limit()) else return
+  @drills.restart(question.position)
+  play.rows.push(:no_throw(review.advise(question, play.coach)))
 }
 
 // Examines the darts that the round has added, and opens the review if it's over.
 fn App.follow_round(edit self) {
   :play(play) = edit @screen else return
-  for dart in play.round.darts[play.findings.size..] {
+  examined = play.rows.count(row => row is :thrown(_))
+  for dart in play.round.darts[examined..] {
     finding = review.examine(dart, play.coach, @preferences.time_limit())
     @drills.record(finding)
-    play.findings.push(finding)
+    play.rows.push(:thrown(finding))
   }
 
-  if play.round.phase is :round_over { @screen = review_screen(play.findings) }
+  if play.round.phase is :round_over { @screen = review_screen(play.rows) }
 }
 
-// The review opens at the first dart that has something to teach.
-fn review_screen(take findings: List<Finding>) -> Screen {
-  if findings.is_empty() { return :menu }
-  first_lesson = findings.find_where(finding => not finding.is_fluent())
-  :review(Review { findings, selected: first_lesson else 0 })
+// The review opens at the first row that has something to teach.
+fn review_screen(take rows: List<Row>) -> Screen {
+  // No row is left out, and only a round with none goes to the menu.
+  claim if result is :review(shown) { identical(shown.rows, rows) } else { rows.is_empty() }
+
+  if rows.is_empty() { return :menu }
+  first_lesson = rows.find_where(row => not row.is_fluent())
+  :review(Review { rows, selected: first_lesson else 0 })
 }
 
 pub fn Play.type_key(edit self, key: Char) {

@@ -1,7 +1,7 @@
 // Compares each dart of a round with the advice, and notes where she hesitated.
 import ./advice { Coach, Route, Verdict }
 import ./board { Bed }
-import ./round { Dart }
+import ./round { Dart, OpenQuestion }
 import ./rules { Position }
 import ./throwing { Chance }
 
@@ -19,6 +19,11 @@ pub data Finding {
   is_slow_aim: Bool,
   is_slow_count: Bool,
 }
+
+// A target question that she hesitated over, and then left.
+pub data NoThrow { question: OpenQuestion, advised: Choice, strays: List<Stray> }
+
+pub type Row = thrown(Finding) | no_throw(NoThrow)
 
 const strays_shown = 2
 
@@ -42,15 +47,32 @@ pub fn examine(dart: Dart, coach: Coach, time_limit: Duration) -> Finding {
 
   position = dart.position
   advised = coach.route(position)[0]
-  near_misses = coach.chances(advised).filter(chance => chance.hit != advised)
   Finding {
     dart,
     verdict: coach.judge(position, dart.target),
     chosen: choice(coach, position, dart.target),
     advised: choice(coach, position, advised),
-    strays: near_misses.first_items(strays_shown).map(chance => stray(coach, position, chance)),
+    strays: likely_strays(coach, position, advised),
     is_slow_aim: dart.aim_time > time_limit,
     is_slow_count: dart.count_time > time_limit,
+  }
+}
+
+pub fn advise(question: OpenQuestion, coach: Coach) -> NoThrow {
+  claim result.question == question
+
+  // She sees the route that a hint gives, which finishes whenever any can.
+  claim result.advised.route == coach.route(question.position)
+  claim if rules.can_finish(question.position.score, question.position.darts) {
+    advice.is_finish(question.position.score, result.advised.route)
+  }
+
+  position = question.position
+  advised = coach.route(position)[0]
+  NoThrow {
+    question,
+    advised: choice(coach, position, advised),
+    strays: likely_strays(coach, position, advised),
   }
 }
 
@@ -60,6 +82,11 @@ fn choice(coach: Coach, position: Position, target: Bed) -> Choice {
     turns: coach.forecast(position, target).turns,
     finish_chance: coach.finish_chance(position, target),
   }
+}
+
+fn likely_strays(coach: Coach, position: Position, target: Bed) -> List<Stray> {
+  near_misses = coach.chances(target).filter(chance => chance.hit != target)
+  near_misses.first_items(strays_shown).map(chance => stray(coach, position, chance))
 }
 
 fn stray(coach: Coach, position: Position, chance: Chance) -> Stray {
@@ -78,3 +105,16 @@ pub fn Finding.is_fluent(self) -> Bool {
 
   @is_well_chosen() and @is_well_counted() and not @has_hesitated()
 }
+
+pub fn Row.finding(self) -> read Finding? {
+  if self is :thrown(finding) { finding } else { none }
+}
+
+pub fn Row.has_hesitated(self) -> Bool {
+  match self {
+    :thrown(finding) => finding.has_hesitated()
+    :no_throw(_) => true
+  }
+}
+
+pub fn Row.is_fluent(self) -> Bool { self is :thrown(finding) and finding.is_fluent() }

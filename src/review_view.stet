@@ -1,9 +1,10 @@
-// The screen after a round: every dart, and a closer look at the one that's selected.
+// The screen after a round: a row for each dart and each score that stumped her, and a closer look
+// at the one that's selected.
 import extra/term_ui as ui
 import extra/tui { Style }
 import ./app { Review }
 import ./look { percent }
-import ./review { Choice, Finding, Stray }
+import ./review { Choice, Finding, NoThrow, Row, Stray }
 import ./rules { Position }
 import ./throwing
 import ./board
@@ -21,33 +22,40 @@ table Column | title: Str    | width: Size {
 }
 
 pub fn show(edit shown: Review) {
-  findings = shown.findings
+  rows = shown.rows
   var selected = shown.selected
   ui.panel("Review", height: :fill, padding: (1, 0), () => {
-    ui.label(summary(findings), style: look.accent)
+    ui.label(summary(rows), style: look.accent)
     columns =
       Column.all.map(column => ui.TableColumn { title: column.title, width: :fixed(column.width) })
-    selected = ui.table_list("darts", columns, findings.size, selected, (row, column) => {
-      (text, style) = cell(findings[row], Column.all[column])
+    selected = ui.table_list("darts", columns, rows.size, selected, (row, column) => {
+      (text, style) = cell(rows[row], Column.all[column])
       ui.label(text, style: style)
     })
   })
 
-  details(findings[selected])
+  details(rows[selected])
   shown.selected = selected
 }
 
-fn summary(findings: [Finding]) -> Text {
+fn summary(rows: [Row]) -> Text {
+  findings = rows.filter_map(row => row.finding())
   checkouts = findings.count(finding => finding.is_checkout()).with_noun("checkout", "checkouts")
   choices = "{findings.count(finding => finding.is_well_chosen())}/{findings.size}"
   answered = findings.count(finding => finding.dart.answer is not none)
   counts = "{findings.count(finding => finding.is_well_counted())}/{answered}"
-  hesitations =
-    findings.count(finding => finding.has_hesitated()).with_noun("hesitation", "hesitations")
+  hesitations = rows.count(row => row.has_hesitated()).with_noun("hesitation", "hesitations")
   "{checkouts}, {choices} good targets, {counts} right counts, {hesitations}"
 }
 
-fn cell(finding: Finding, column: Column) -> (Text, Style) {
+fn cell(row: Row, column: Column) -> (Text, Style) {
+  match row {
+    :thrown(finding) => dart_cell(finding, column)
+    :no_throw(no_throw) => no_throw_cell(no_throw, column)
+  }
+}
+
+fn dart_cell(finding: Finding, column: Column) -> (Text, Style) {
   dart = finding.dart
   match column {
     :score => ("{dart.position.score}", look.strong)
@@ -72,18 +80,35 @@ fn cell(finding: Finding, column: Column) -> (Text, Style) {
   }
 }
 
+fn no_throw_cell(no_throw: NoThrow, column: Column) -> (Text, Style) {
+  question = no_throw.question
+  match column {
+    :score => ("{question.position.score}", look.strong)
+    :darts => ("▲".repeat(question.position.darts), Style {})
+    :aim_time if question.used_hint => ("hint", look.warning)
+    :aim_time => time_cell(question.aim_time, is_slow: true)
+    :advised => (look.targets_text(no_throw.advised.route), Style {})
+    :verdict => ("no throw", look.warning)
+    :aimed | :hit | :count | :count_time => ("", Style {})
+  }
+}
+
 fn time_cell(time: Duration, is_slow: Bool) -> (Text, Style) {
   text: Text = if time > 1m { ">60s" } else { "{time.float_seconds().to_fixed(1)}s" }
   if is_slow { ("{text}!", look.warning) } else { (text, Style {}) }
 }
 
-fn details(finding: Finding) {
-  position = finding.dart.position
+fn details(row: Row) {
+  (position, advised, strays) = match row {
+    :thrown(finding) => (finding.dart.position, finding.advised, finding.strays)
+    :no_throw(no_throw) => (no_throw.question.position, no_throw.advised, no_throw.strays)
+  }
+
   ui.panel(look.position_text(position), height: :fixed(7), padding: (1, 0), () => {
-    ui.label("Yours    {choice_text(position, finding.chosen)}")
-    ui.label("Advised  {choice_text(position, finding.advised)}", style: look.strong)
-    for stray in finding.strays { ui.label("         {stray_text(position, stray)}") }
-    ui.label("Count    {look.working(finding.dart)}")
+    if row is :thrown(finding) { ui.label("Yours    {choice_text(position, finding.chosen)}") }
+    ui.label("Advised  {choice_text(position, advised)}", style: look.strong)
+    for stray in strays { ui.label("         {stray_text(position, stray)}") }
+    if row is :thrown(finding) { ui.label("Count    {look.working(finding.dart)}") }
   })
 }
 

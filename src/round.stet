@@ -21,6 +21,9 @@ pub data Dart {
   answer: Answer? = none,
 }
 
+// A target question that she hasn't answered.
+pub data OpenQuestion { position: Position, aim_time: Duration, used_hint: Bool }
+
 // Practice plays each score until it's checked out, and a drill only to the end of the turn.
 pub table Kind | title: Str {
   practice     | "Practice"
@@ -152,10 +155,15 @@ pub fn Round.stop(edit self, now: MonotonicTime) {
   @phase = :round_over
 }
 
-// Where she stands, if she has hesitated over the target and hasn't thrown yet.
-pub fn Round.stumped_at(self, now: MonotonicTime, time_limit: Duration) -> Position? {
+// The question before her, if she has hesitated over the target and hasn't thrown yet.
+pub fn Round.stumped_at(self, now: MonotonicTime, time_limit: Duration) -> OpenQuestion? {
+  claim (result is not none)
+    == (@phase is :aiming(_) and (@shows_hint or now - @asked_at > time_limit))
+  claim if result is some(open) { @phase == :aiming(open.position) }
+
   :aiming(position) = @phase else return none
-  if @shows_hint or now - @asked_at > time_limit { position } else { none }
+  question = OpenQuestion { position, aim_time: now - @asked_at, used_hint: @shows_hint }
+  if question.used_hint or question.aim_time > time_limit { question } else { none }
 }
 
 fn Round.enter(edit self, phase: Phase, now: MonotonicTime) {

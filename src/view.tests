@@ -165,7 +165,7 @@ test "a hint follows the preferences of each new round" {
   var trainer = Trainer.new()
   expect not trainer.press("\r").contains("Try")
   for keys in [right, down + right] {
-    hinted = trainer.press("\t\t\t\t\t{keys}\r?")
+    hinted = trainer.press("\t\t\t\t\t{escape}{keys}\r?")
     :play(play) = trainer.app.screen else panic("no round is being played")
     expect play.coach.accuracy() == 8 and play.coach.favorite == trainer.app.preferences.favorite
     expect hinted.contains("Try {trainer.advised_target().trim()} ")
@@ -549,11 +549,13 @@ test "a sound target is still good if it strays into a bust, or passes up a fini
   expect trainer.darts_owed() == [1]
 }
 
+const scroll_bar = "┃"
+
 // The words of each line inside the review's two panels, with one space between them.
 fn panel_lines(screen: Str) -> List<Text> {
   screen.lines()
     .filter(line => line.starts_with("│"))
-    .map(line => line.replace("│", " ").words().list().join(" "))
+    .map(line => line.replace("│", " ").replace(scroll_bar, " ").words().list().join(" "))
     .filter(line => not line.is_empty())
 }
 
@@ -567,6 +569,36 @@ test "a score that stumps her until she skips it has a row in the review" {
   expect lines.filter(line => line.contains("▲")) == ["81 ▲▲▲ 3.0s! Bull 15 D8 no throw"]
   expect trainer.darts_owed() == [2]
   expect trainer.press("d?").contains("Try Bull 15 D8.")
+}
+
+test "the review opens on a score that she left after a hint, and omits those left at once" {
+  var trainer = Trainer.new()
+  starts = [rules.new_turn(52), rules.new_turn(60), rules.new_turn(70), rules.new_turn(80)]
+  played = Round.new(:practice, starts, Clock.monotonic())
+  trainer.app.screen =
+    :play(Play { round: played, coach: Coach.new(7, :double(16)), entry: Entry.new() })
+  trainer.hit(:single(20))
+  screen = trainer.press("32\r?\t\t{escape}")
+  lines = panel_lines(screen)
+  expect lines[0] == "0 checkouts, 1/1 good targets, 1/1 right counts, 1 hesitation"
+  expect lines.filter(line => line.contains("▲"))
+    == ["52 ▲▲▲ 20 0.0s 20 D16 as advised 20 32 0.0s", "32 ▲▲ hint D16 no throw"]
+  expect screen.contains("32 with 2 darts")
+}
+
+test "a score with no throw has the advice and the figures that a dart there has" {
+  (position, coach) =
+    (Position { turn_start: 81, score: 81, darts: each(1, 2, 3) }, Coach.new(8, :double(18)))
+  var thrown = Trainer.at(position, :drill, coach, 1)
+  var stumped = Trainer.at(position, :drill, coach, 1)
+  with_dart = panel_lines(thrown.press("1\r{escape}"))
+  expect panel_lines(stumped.press("?{escape}"))[3..] == with_dart[4..7]
+}
+
+test "a round that she ends at once has no review, and adds no drill" {
+  var trainer = Trainer.new()
+  expect trainer.press("\r").contains("Target?")
+  expect trainer.press(escape).contains("Favorite double") and trainer.darts_owed() == []
 }
 
 data ExpectedRow {

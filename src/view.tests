@@ -137,6 +137,33 @@ test "keys that aren't a count are refused, and she's asked again" {
   expect trainer.app.drills.queue.is_empty()
 }
 
+test "a space after the ring's letter doesn't split the target" {
+  (keys, meant) = each(
+    ("d 16\r", board.Bed.double(16)),
+    ("T 20 ", board.Bed.treble(20)),
+    ("d16 ", board.Bed.double(16)),
+  )
+  var trainer = Trainer.new()
+  expect trainer.press("\r{keys}").contains("What remains? _")
+  expect trainer.dart().target == meant and trainer.round().darts.is_empty()
+}
+
+test "words that spell no target are refused whole, and throw nothing" {
+  var trainer = Trainer.new()
+  screen = trainer.press("\rdouble 16\r")
+  expect trainer.round().latest_dart()?.target is none
+  expect screen.contains("There's no such bed.")
+}
+
+test "a count with a space after its sign is refused whole, and is no miscount" {
+  var trainer = Trainer.at(rules.new_turn(25), :practice, Coach.new(10, :double(16)), 1)
+  trainer.hit(:single(20))
+  screen = trainer.press("- 5\r")
+  expect trainer.dart().answer is none
+  expect screen.contains("That isn't a count.") and screen.contains("What remains? _")
+  expect trainer.press("5\r").contains("Right.") and trainer.darts_owed() == []
+}
+
 test "the prompt shows every character that she types" {
   (keys_before, title) = each(("\r", "Target?"), ("\r20\r", "What remains?"))
   var trainer = Trainer.new()

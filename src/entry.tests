@@ -85,7 +85,7 @@ fn short_sequences() -> List<Text> {
   var sequences: List<Text> = [""]
   for _ in 0..5 {
     sequences =
-      [Text()] + sequences.flat_map(start => "sdtbul025-+".chars.map(key => "{start}{key}"))
+      [Text()] + sequences.flat_map(start => "sdtbul025-+ ".chars.map(key => "{start}{key}"))
   }
 
   sequences

@@ -164,6 +164,55 @@ test "a count with a space after its sign is refused whole, and is no miscount" 
   expect trainer.press("5\r").contains("Right.") and trainer.darts_owed() == []
 }
 
+// Whole answers, parts of them, and words that are neither.
+const words = [
+  "", "s", "d", "T", "dd", "double", "b", "x", "-", "0", "5", "21", "25", "d16", "16d", "t25", "-5",
+  "1100",
+]
+
+// What the keys spell at this prompt when they're read together, which entry.tests checks.
+fn spelled(question: entry.Question, keys: Str) -> Text? {
+  var whole = Entry.new()
+  for key in keys.chars { whole.type_key(key) }
+  match question {
+    :target => whole.target().map(bed => "{bed}")
+    :count => whole.count().map(count => "{count}")
+  }
+}
+
+fn Trainer.answer_taken(self, question: entry.Question) -> Text? {
+  dart = try @round().latest_dart()
+  match question {
+    :target => "{dart.target}"
+    :count => dart.answer.map(answer => "{answer.count}")
+  }
+}
+
+test "an answer is all that she typed at the prompt, wherever she puts a space" {
+  set_time_limit(120s)
+  (question, gap) = (each(entry.Question.all), each(" ", "  "))
+  coach = Coach.new(10, :double(16))
+  for first in words {
+    is_answer = spelled(question, first) is not none
+    is_gap_ignored = first == "" or (question is :target and first is "s" | "d" | "T")
+    for second in words {
+      var trainer = Trainer.at(rules.new_turn(170), :practice, coach, 1)
+      if question is :count { trainer.hit(:single(20)) }
+      if is_answer {
+        _ = trainer.press(first + gap)
+        expect (first, trainer.answer_taken(question)) == (first, spelled(question, first))
+        break
+      }
+
+      keys = first + gap + second
+      whole = if is_gap_ignored { first + second } else { keys }
+      screen = trainer.press("{keys}\r")
+      expect (keys, trainer.answer_taken(question)) == (keys, spelled(question, whole))
+      expect screen.contains(question.refusal) == (whole != "" and spelled(question, whole) is none)
+    }
+  }
+}
+
 test "the prompt shows every character that she types" {
   (keys_before, title) = each(("\r", "Target?"), ("\r20\r", "What remains?"))
   var trainer = Trainer.new()

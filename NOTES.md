@@ -1,7 +1,7 @@
 # Notes
 
 ## Open questions
-None.
+- **Should Space between scores wait if she has typed something, given rule 10?** The ticket keeps it as it was, so it doesn't. Other keys are ignored there, so `d 16` typed before the next score is shown moves on at the Space, and leaves `16` at the new prompt. She still has to confirm that.
 
 ## Rules that must always hold
 1. I check out exactly when a double or the bull takes me to zero, whichever route I chose.
@@ -13,6 +13,7 @@ None.
 7. The screen never gives away what remains before I've typed it, with two exceptions: a hint that I ask for may say what its route leaves, and the review may show a sum that I gave up on.
 8. A target that would bust is never called good, and never brings a drill nearer its end.
 9. Every score that I hesitated over in a round is in its review with its advice, whether I threw or not.
+10. My dart is never aimed at the tail end of what I typed.
 
 ## Other rules
 - The bull (50) is a double. The outer bull (25) isn't.
@@ -22,6 +23,7 @@ None.
 - A wrong count is corrected on the screen, and isn't asked again.
 - A target may also be written as `s7`, `16d`, `50`, `bull`, `db` or `sb`. A count is `b`, `bust`, or a number of up to three digits.
 - Anything else is refused whole, and costs no dart and no miscount, but the clock keeps running. It doesn't run between scores.
+- At an empty prompt, Enter and Space only clear a refusal. Between scores, either moves on.
 - A dart is aimed at the middle of its bed, and for a single, of the larger part. Darts never bounce out.
 - Targets within 0.06 turns of the best are equally good, and among those the advice is the best that leads to the favorite double, if any does. A choice that costs at most that much more than the advice is "as good", unless it would bust.
 - The advice never busts on purpose, and goes for the finish whenever the darts in hand allow one. Within that, it takes the fewest turns on average at her accuracy.

@@ -119,6 +119,17 @@ pub fn App.confirm(edit self) {
   @follow_round()
 }
 
+// Space confirms too, but never refuses, or the keys after it would be read as the whole answer.
+pub fn App.press_space(edit self) {
+  if edit @screen is :play(play)
+      and play.round.question() is some(question)
+      and play.entry.is_unfinished(question) {
+    play.entry.type_space(question)
+  } else {
+    @confirm()
+  }
+}
+
 pub fn App.skip_score(edit self) {
   now = Clock.monotonic()
   @record_if_stumped(now)

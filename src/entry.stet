@@ -12,6 +12,8 @@ pub table Question | word: Str | refusal: Str {
 // No score is longer.
 const max_digits = 3
 
+const ring_letters = ["S", "D", "T"]
+
 // Every key is kept, in upper case, since leaving one out could turn the rest into another answer.
 pub type Entry { keys: Text = "" }
 
@@ -20,6 +22,19 @@ pub fn Entry.new() -> Entry { Entry {} }
 pub fn Entry.is_empty(self) -> Bool { @keys.is_empty() }
 
 pub fn Entry.type_key(edit self, key: Char) { @keys.push_char(key.upper_ascii()) }
+
+// Whether she has typed something that doesn't spell an answer, or not yet.
+pub fn Entry.is_unfinished(self, question: Question) -> Bool {
+  not @is_empty() and match question {
+    :target => @target() is none
+    :count => @count() is none
+  }
+}
+
+// A space after a ring's letter is the one key that isn't kept, so that "d 16" is D16.
+pub fn Entry.type_space(edit self, question: Question) {
+  if not (question is :target and ring_letters.has(@keys)) { @type_key(' ') }
+}
 
 fn Entry.is_word(self, question: Question) -> Bool {
   not @is_empty() and question.word.upper_ascii().starts_with(@keys)
@@ -50,7 +65,7 @@ pub fn Entry.target(self) -> Bed? {
 
 // The ring's letter may come before or after the digits, and a single needs none.
 fn split_ring(keys: Str) -> (Str, Str) {
-  for ring in ["S", "D", "T"] {
+  for ring in ring_letters {
     if (keys.strip_prefix(ring) else keys.strip_suffix(ring)) is some(digits) {
       return (ring, digits)
     }

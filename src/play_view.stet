@@ -42,7 +42,8 @@ fn questions(play: Play, rows: Size) {
 }
 
 pub fn handle_keys(edit app: App) {
-  if ui.is_pressed(:enter, help: "confirm") or ui.is_pressed(:char(' ')) { app.confirm() }
+  if ui.is_pressed(:enter, help: "confirm") { app.confirm() }
+  if ui.is_pressed(:char(' ')) { app.press_space() }
   if edit app.screen is :play(play) {
     if ui.is_pressed(:backspace) { play.erase_key() }
     if ui.is_pressed(:char('?'), help: "hint") { play.round.ask_for_hint() }

@@ -164,6 +164,25 @@ test "a count with a space after its sign is refused whole, and is no miscount" 
   expect trainer.press("5\r").contains("Right.") and trainer.darts_owed() == []
 }
 
+test "a space that's kept is shown and erased like any other character" {
+  (keys, shown, erased) = each(
+    ("\rdouble ", "Target? DOUBLE _", "Target? DOUBLE_"),
+    ("\r20 d ", "What remains? D _", "What remains? D_"),
+    ("\rd ", "Target? D_", "Target? _"),
+  )
+  var trainer = Trainer.new()
+  expect trainer.press(keys).contains(shown)
+  expect trainer.press("\x7f").contains(erased)
+}
+
+test "Space moves on between scores, and types nothing at an empty prompt" {
+  var trainer = Trainer.new()
+  _ = trainer.press("\r")
+  _ = trainer.play_leg()
+  screen = trainer.press("  ")
+  expect screen.contains("Practice 2 of 5") and screen.contains("Target? _")
+}
+
 // Whole answers, parts of them, and words that are neither.
 const words = [
   "", "s", "d", "T", "dd", "double", "b", "x", "-", "0", "5", "21", "25", "d16", "16d", "t25", "-5",

@@ -21,9 +21,12 @@ const steps = [
   ("\x1b[B\x1b[B\x1b[C\x1b[C", "121 to 170"),
   ("\r", "Target?"),
   ("?", "Try "),
-  ("t20\r", "What remains?"),
+  ("t 20\r", "You aimed at T20."),
+  ("", "What remains?"),
   ("999\r", "Not 999."),
   ("\x1b", "0/1 right counts, 1 hesitation"),
+  ("d", "Drill 1 of 1"),
+  ("?\t", "no throw"),
   ("d", "Drill 1 of 1"),
   ("\x1b", "With 3 darts: 1"),
 ]

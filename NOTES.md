@@ -1,7 +1,7 @@
 # Notes
 
 ## Open questions
-- **Should Space between scores wait if she has typed something, given rule 10?** The ticket keeps it as it was, so it doesn't. Other keys are ignored there, so `d 16` typed before the next score is shown moves on at the Space, and leaves `16` at the new prompt. She still has to confirm that.
+- **Does rule 10 cover the keys after a Space that moves on to a new prompt?** Today it doesn't, since the owner asked for Space to move on between scores and to confirm a whole answer. So `d 16`, typed before the next score is shown, leaves `16` at its prompt, and a count typed as `3 2` is taken as 3, and leaves `2` at the next target prompt. Nothing is thrown unless she confirms it there.
 
 ## Rules that must always hold
 1. I check out exactly when a double or the bull takes me to zero, whichever route I chose.

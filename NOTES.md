@@ -1,7 +1,8 @@
 # Notes
 
 ## Open questions
-- **Does rule 10 cover the keys after a Space that moves on to a new prompt?** Today it doesn't, since the owner asked for Space to move on between scores and to confirm a whole answer. So `d 16`, typed before the next score is shown, leaves `16` at its prompt, and a count typed as `3 2` is taken as 3, and leaves `2` at the next target prompt. Nothing is thrown unless she confirms it there.
+- **Is a match "Unfinished" if she presses Esc once it's decided?** Today it isn't, since whoever checks out first wins (rule 11). It's "Won" as soon as her dart checks out, even if she leaves before counting it, and "Lost" if she leaves the screen that shows the opponent's checkout.
+- **Should a verdict show more digits when both chances round alike?** On a long finish, a costly choice under pressure can read "2% vs 2%" or "<1% vs <1%". Today it has whole percents, as the ticket's examples do.
 
 ## Rules that must always hold
 1. I check out exactly when a double or the bull takes me to zero, whichever route I chose.
@@ -13,7 +14,10 @@
 7. The screen never gives away what remains before I've typed it, with two exceptions: a hint that I ask for may say what its route leaves, and the review may show a sum that I gave up on.
 8. A target that would bust is never called good, and never brings a drill nearer its end.
 9. Every score that I hesitated over in a round is in its review with its advice, whether I threw or not.
-10. My dart is never aimed at the tail end of what I typed.
+10. My dart is never aimed at the tail end of what I typed at a prompt. Keys after a Space that confirms or moves on belong to the next prompt.
+11. The opponent plays by the same rules as I do, we take turns, and whoever checks out first wins.
+12. The opponent's darts never change my score, and are never among my review's rows or my drills.
+13. A pressure dart's advised target has at least 95% of the chance of any target that keeps a finish.
 
 ## Other rules
 - The bull (50) is a double. The outer bull (25) isn't.
@@ -22,16 +26,23 @@
 - After a bust, typing the restored score is as right as `b`. Typing 1, 0 or a negative number is wrong.
 - A wrong count is corrected on the screen, and isn't asked again.
 - A target may also be written as `s7`, `16d`, `50`, `bull`, `db` or `sb`. A count is `b`, `bust`, or a number of up to three digits.
-- Anything else is refused whole, and costs no dart and no miscount, but the clock keeps running. It doesn't run between scores.
-- At an empty prompt, Enter and Space only clear a refusal. Between scores, either moves on.
+- Anything else is refused whole, and costs no dart and no miscount, but the clock keeps running. It doesn't run between scores, or while the opponent's turn is shown.
+- At an empty prompt, Enter and Space only clear a refusal. Between scores, and after the opponent's turn, either moves on.
 - A dart is aimed at the middle of its bed, and for a single, of the larger part. Darts never bounce out.
-- Targets within 0.06 turns of the best are equally good, and among those the advice is the best that leads to the favorite double, if any does. A choice that costs at most that much more than the advice is "as good", unless it would bust.
-- The advice never busts on purpose, and goes for the finish whenever the darts in hand allow one. Within that, it takes the fewest turns on average at her accuracy.
-- A choice that passes up a finish is judged by its turns, since players do set up a better double.
-- "Turns on average" and the verdicts suppose the best targets after this dart, whatever her favorite would cost on them.
+- Except for a pressure dart, targets within 0.06 turns of the best are equally good, and among those the advice is the best that leads to the favorite double, if any does. A choice that costs at most that much more than the advice is "as good", unless it would bust.
+- The advice never busts on purpose, and goes for the finish whenever the darts in hand allow one. Within that, it takes the fewest turns on average at her accuracy, except for a pressure dart.
+- A choice that passes up a finish is judged by its turns, since players do set up a better double. For a pressure dart, it's judged by its chance.
+- "Turns on average" and the verdicts in turns suppose the best targets after this dart, whatever her favorite would cost on them.
 - A hint counts as a hesitation, and a miscount is drilled too. Leaving a question by Tab, Esc or quitting is a hesitation if its time had run out or she had asked for a hint, and otherwise isn't.
-- The review opens on the first row that isn't a quick, well chosen and rightly counted dart. A round with no rows ends at the menu.
+- The review opens on the first row that isn't a quick, well chosen and rightly counted dart. A round or a match with no rows ends at the menu.
+- A match is one leg, from 101, 301 or 501. She throws first in a run's first match, and then they alternate, whether or not a match was finished. Tab does nothing in it.
+- The opponent throws once she has counted the last dart of her turn. It has the odds of its own accuracy, aims by the ordinary advice for that with D20 as its favorite, and never feels pressure.
+- Her whole turn is under pressure when the opponent, following its advice, has at least a 40% chance of checking out in its next turn. A pressure dart is one in such a turn, at a score that the darts in her hand can finish.
+- For a pressure dart, a target's chance is that of finishing in this turn, following the pressure advice after it. Of the targets that keep a finish, those with at least 95% of the best chance are equally good, and the advice is the likeliest of those that leads to the favorite, or else the likeliest.
+- Another choice for a pressure dart is "as good" if it has at least 95% of the advice's chance, unless it would bust. Otherwise it's costly, and its verdict gives both chances, hers first.
+- The review marks a pressure dart's row, with or without a throw, and leaves out its average turns. Its routes, strays and chances follow the pressure advice, as hints do.
 - A drill is a score with a number of darts in hand, and is played to the end of that turn. A round has up to ten, those that have waited longest, in a random order.
-- A drill ends after two quick, well chosen and rightly counted darts at it, in practice or in a drill. A stumble starts it again, and a quick choice that's costly or would bust counts neither way.
+- A stumble on a pressure dart starts a pressure drill, which is played under pressure, with no opponent. It's separate from the ordinary drill of the same score and darts, and neither counts toward the other. A round may have both kinds.
+- A drill ends after two quick, well chosen and rightly counted darts at it, in practice, a match or a drill. A stumble starts it again, and a quick choice that's costly or would bust counts neither way.
 - Preferences and drills are kept between runs only in a folder that she names.
 - The program won't start on a folder that another copy is using, or whose progress.json is damaged. It leaves that file alone.

@@ -9,9 +9,16 @@ pub type Double = Bed where it.is_double()
 // The planner is large, and the interface copies its state at every key.
 pub type Coach { planner: Frozen<Planner>, pub favorite: Double }
 
-pub fn Coach.new(accuracy: Accuracy, favorite: Double) -> Coach {
-  Coach { planner: Frozen.of(Planner.new(accuracy)), favorite }
+// It can advise on the turns that begin on `highest` or less.
+pub fn Coach.new(
+  accuracy: Accuracy,
+  favorite: Double,
+  highest: rules.Score = rules.highest_finish,
+) -> Coach {
+  Coach { planner: Frozen.of(Planner.new(accuracy, highest)), favorite }
 }
+
+pub fn Coach.covers(self, turn_start: rules.Score) -> Bool { @planner.covers(turn_start) }
 
 pub fn Coach.accuracy(self) -> Accuracy { @planner.accuracy }
 

@@ -122,6 +122,25 @@ test "advice follows that rule whichever score the turn began on" {
   }
 }
 
+test "advice follows that rule on every score up to 501" {
+  set_time_limit(120s)
+  (accuracy, favorite) = each((2, Bed.double(20)), (7, Bed.double(16)))
+  coach = Coach.new(accuracy, favorite, 501)
+  for score in 111..=501 {
+    coach.check_route(rules.new_turn(score))
+    for darts in 1..=2 {
+      coach.check_route(Position { turn_start: min(score + 60, 501), score, darts })
+    }
+  }
+}
+
+test "far from a finish, the advice scores heavily" {
+  (coach, position) = (Coach.new(7, :double(16), 301), rules.new_turn(301))
+  expect coach.route(position)[0] == :treble(20)
+  expect coach.judge(position, :treble(19)) is :as_good
+  expect coach.judge(position, :single(1)) is :costly(extra) and extra.to_fixed(2) == "0.28"
+}
+
 test "a choice is as good up to 0.06 turns more than the advice, and costly beyond" {
   set_time_limit(120s)
   (accuracy, favorite) = each((3, Bed.double(16)), (7, Bed.double(20)), (10, Bed.bull))

@@ -92,20 +92,24 @@ fn deal(range: ScoreRange, edit rng: Rng) -> List<Position> {
 }
 
 fn App.start(edit self, kind: round.Kind, take starts: round.Starts) {
-  coach = @current_coach()
+  highest = starts.map(start => start.turn_start).max() else panic("a round has a score")
+  coach = @current_coach(highest)
 
   // The clock is read last, so that she isn't timed while the coach plans.
   @screen =
     :play(Play { round: Round.new(kind, starts, Clock.monotonic()), coach, entry: Entry.new() })
 }
 
-fn App.current_coach(edit self) -> Coach {
+fn App.current_coach(edit self, turn_start: rules.Score) -> Coach {
   // A coach that was kept never brings an earlier round's preferences with it.
   claim result.accuracy() == @preferences.accuracy and result.favorite == @preferences.favorite
 
   var coach = match @coach {
-    some(kept) if kept.accuracy() == @preferences.accuracy => kept
-    else => Coach.new(@preferences.accuracy, @preferences.favorite)
+    some(kept) if kept.accuracy() == @preferences.accuracy and kept.covers(turn_start) => kept
+
+    // One coach serves every round of practice, whichever scores are dealt.
+    else =>
+      Coach.new(@preferences.accuracy, @preferences.favorite, max(turn_start, rules.highest_finish))
   }
 
   coach.favorite = @preferences.favorite

@@ -28,13 +28,16 @@ pub type Planner {
   plans: List<TurnPlan> = [],
 }
 
-pub fn Planner.new(accuracy: Accuracy) -> Planner {
+// Plans the turns that begin on `highest` or less. The higher that is, the longer it takes.
+pub fn Planner.new(accuracy: Accuracy, highest: Score = rules.highest_finish) -> Planner {
   var planner = Planner { accuracy, odds: board.all_beds.map(bed => throwing.odds(bed, accuracy)) }
 
   // A turn never ends above its starting score, so each plan needs only the lower ones and itself.
-  for score in 2..=rules.highest_finish { planner.add_plan(score) }
+  for score in 2..=highest { planner.add_plan(score) }
   planner
 }
+
+pub fn Planner.covers(self, turn_start: Score) -> Bool { turn_start - 2 < @plans.size }
 
 // The targets that the plan chooses among. A bust on purpose sometimes saves a little, but it's
 // left out, because it would teach a beginner to give up on scores that she should set up.
@@ -82,14 +85,15 @@ pub fn Planner.best(self, position: Position) -> Forecast {
 fn Planner.after_hit(self, position: Position, hit: Bed) -> Forecast {
   next = position.after(hit) else return Forecast { turns: 1.0, repeat_chance: 0.0 }
   plan = @plans[next.turn_start - 2]
-  match next.darts {
-    1 => plan.with_one_dart[next.score - 2]
-    2 => plan.with_two_darts[next.score - 2]
-    else => Forecast {
-      turns: 1.0 + plan.turns,
-      repeat_chance: if next.score == position.turn_start { 1.0 } else { 0.0 },
-    }
+  if next.darts < rules.darts_per_turn { return plan.later_forecast(next.score, next.darts) }
+  Forecast {
+    turns: 1.0 + plan.turns,
+    repeat_chance: if next.score == position.turn_start { 1.0 } else { 0.0 },
   }
+}
+
+fn TurnPlan.later_forecast(self, score: Score, darts: rules.Darts) -> Forecast {
+  if darts == 1 { @with_one_dart[score - 2] } else { @with_two_darts[score - 2] }
 }
 
 // In turns.
@@ -112,5 +116,15 @@ fn Planner.add_plan(edit self, turn_start: Score) {
 }
 
 fn Planner.best_for_each_score(self, turn_start: Score, darts: rules.Darts) -> List<Forecast> {
-  List.filled_by(turn_start - 1, at => @best(Position { turn_start, score: at + 2, darts }))
+  List.filled_by(turn_start - 1, at => {
+    score = at + 2
+
+    // Where a turn began only matters if it can end there, by a bust or by scoring nothing. So most
+    // of a high score's plan is the same as the one below it.
+    if score < turn_start - 1 and rules.is_safe_from_bust(score, darts) {
+      @plans[turn_start - 3].later_forecast(score, darts)
+    } else {
+      @best(Position { turn_start, score, darts })
+    }
+  })
 }

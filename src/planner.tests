@@ -29,9 +29,9 @@ fn turns_to_finish(planner: Planner, score: Score, edit rng: random.Rng) -> Int 
 }
 
 test "forecasts come true when the darts are really thrown" {
-  planner = Planner.new(7)
+  planner = Planner.new(7, 501)
   var rng = random.new(1)
-  for score in [5, 40, 81, 170] {
+  for score in [5, 40, 81, 170, 501] {
     legs = List.filled_by(5000, _ => turns_to_finish(planner, score, edit rng))
     forecast = planner.best(rules.new_turn(score))
     expect (F64(legs.sum()) / 5000.0 - forecast.turns).abs() < 0.08
@@ -44,5 +44,17 @@ test "a more accurate player needs fewer turns from every score" {
     stronger = Planner.new(accuracy)
     for at, plan in stronger.plans { expect 1.0 < plan.turns < weaker.plans[at].turns }
     weaker = stronger
+  }
+}
+
+test "a forecast that's shared between plans is the one that each would work out for itself" {
+  planner = Planner.new(4, 501)
+  for turn_start in [63, 64, 65, 123, 124, 125, 170, 181, 301, 501] {
+    for score in 2..=turn_start {
+      for darts in 1..=2 {
+        expect planner.plans[turn_start - 2].later_forecast(score, darts)
+          == planner.best(Position { turn_start, score, darts })
+      }
+    }
   }
 }

@@ -3,9 +3,10 @@ import ./board { Bed }
 
 // T20, T20, Bull.
 pub const highest_finish = 170
+pub const highest_score = 501
 pub const darts_per_turn = 3
 
-pub type Score = Int where 2 <= it <= highest_finish
+pub type Score = Int where 2 <= it <= highest_score
 pub type Darts = Int where 1 <= it <= darts_per_turn
 
 // Where a player stands before a dart. `darts` counts those still in hand.
@@ -79,6 +80,9 @@ pub fn Position.later_in_turn(self, hit: Bed) -> Position? {
   next = try @after(hit)
   if next.darts < @darts { next } else { none }
 }
+
+// Whether even a T20 with every dart in hand would leave two or more.
+pub fn is_safe_from_bust(score: Score, darts: Darts) -> Bool { score - 60 * darts >= 2 }
 
 // Whether some route checks out with at most this many darts.
 pub fn can_finish(score: Score, darts: Darts) -> Bool {

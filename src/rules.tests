@@ -38,7 +38,7 @@ test "only seven scores have no finish with three darts" {
 }
 
 test "can_finish agrees with a search of every route" {
-  for score in 2..=170 {
+  for score in 2..=501 {
     for darts in 1..=3 { expect can_finish(score, darts) == has_route(score, darts) }
   }
 }

@@ -601,6 +601,14 @@ fn Trainer.drilling(position: Position, preferences: Preferences) -> Trainer {
 
 fn Trainer.darts_owed(self) -> List<Int> { @app.drills.queue.map(drill => Int(drill.repeats_left)) }
 
+test "a drill far from a finish has its hint, though a round of practice came before it" {
+  var trainer = Trainer.new(), drills = Drills.new()
+  drills.restart(Position { turn_start: 497, score: 437, darts: 2 })
+  trainer.app = App.new(Progress { drills }, 1)
+  expect trainer.press("p{escape}d?").contains("Try T20 T20, leaving 317.")
+  expect shows_position(trainer.press(""), trainer.position())
+}
+
 test "aiming at a bust isn't a good target, and doesn't count toward ending the drill" {
   last_dart = Position { turn_start: 26, score: 6, darts: 1 }
   var trainer = Trainer.drilling(last_dart, Preferences { accuracy: 2 })

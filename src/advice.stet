@@ -7,7 +7,12 @@ import ./throwing { Accuracy }
 pub type Double = Bed where it.is_double()
 
 // The planner is large, and the interface copies its state at every key.
-pub type Coach { planner: Frozen<Planner>, pub favorite: Double }
+pub type Coach {
+  planner: Frozen<Planner>,
+  pub readonly favorite: Double,
+  // The chance that the pressure advice finishes, by the score and the darts left later in a turn.
+  later_chances: Map<(rules.Score, rules.Darts), F64> = Map(),
+}
 
 // It can advise on the turns that begin on `highest` or less.
 pub fn Coach.new(
@@ -15,7 +20,23 @@ pub fn Coach.new(
   favorite: Double,
   highest: rules.Score = rules.highest_finish,
 ) -> Coach {
-  Coach { planner: Frozen.of(Planner.new(accuracy, highest)), favorite }
+  var coach = Coach { planner: Frozen.of(Planner.new(accuracy, highest)), favorite }
+  coach.set_favorite(favorite)
+  coach
+}
+
+// The pressure advice depends on the favorite, and so do its chances. Those with two darts follow
+// from those with one.
+pub fn Coach.set_favorite(edit self, favorite: Double) {
+  @favorite = favorite
+  for darts in 1..rules.darts_per_turn {
+    for score in 2..=rules.highest_finish {
+      position = Position { turn_start: score, score, darts, is_under_pressure: true }
+      if position.is_pressure_dart() {
+        @later_chances[(score, darts)] = @pressure_chance(position, @route(position)[0])
+      }
+    }
+  }
 }
 
 pub fn Coach.covers(self, turn_start: rules.Score) -> Bool { @planner.covers(turn_start) }
@@ -31,6 +52,9 @@ pub fn Coach.forecast(self, position: Position, target: Bed) -> planner.Forecast
 // Two targets count as equally good if they differ by no more than this many turns. The claims
 // spell the number out, so that they check it.
 const leeway = 0.06
+
+// For a pressure dart, a target is as good as another if it has this share of its chance.
+const pressure_share = 0.95
 
 // The targets for the rest of a turn, supposing that each one is hit.
 pub type Route = List<Bed> where not it.is_empty()
@@ -58,18 +82,68 @@ pub fn Coach.route(self, position: Position) -> Route {
   claim result.size <= position.darts
   claim if rules.can_finish(position.score, position.darts) { is_finish(position.score, result) }
   claim planner.is_sensible(position, result[0])
-  claim @forecast(position, result[0]).turns <= @planner.best(position).turns + 0.06
+  claim if position.is_pressure_dart() {
+    @is_near_likeliest(position, result[0])
+  } else {
+    @forecast(position, result[0]).turns <= @planner.best(position).turns + 0.06
+  }
 
-  fewest_turns = @planner.best(position).turns
-  good_targets = planner.candidates(position)
-    .filter(target => @forecast(position, target).turns <= fewest_turns + leeway)
+  good_targets = if position.is_pressure_dart() {
+    @likeliest_targets(position)
+  } else {
+    @quickest_targets(position)
+  }
 
   chosen = good_targets.min_by(target => {
     route = @route_through(position, target)
-    (not @leads_to_favorite(position, route), @forecast(position, target).turns)
+    (not @leads_to_favorite(position, route), @cost(position, target))
   })
 
   @route_through(position, chosen else panic("the best target is as good as itself"))
+}
+
+// The better of two targets has the lower cost.
+fn Coach.cost(self, position: Position, target: Bed) -> F64 {
+  if position.is_pressure_dart() {
+    -@pressure_chance(position, target)
+  } else {
+    @forecast(position, target).turns
+  }
+}
+
+fn Coach.quickest_targets(self, position: Position) -> List<Bed> {
+  fewest_turns = @planner.best(position).turns
+  planner.candidates(position)
+    .filter(target => @forecast(position, target).turns <= fewest_turns + leeway)
+}
+
+fn Coach.likeliest_targets(self, position: Position) -> List<Bed> {
+  choices = planner.candidates(position)
+  chances = choices.map(target => @pressure_chance(position, target))
+  choices.filter(target => {
+    chance = @pressure_chance(position, target)
+    chances.all(other => chance >= pressure_share * other)
+  })
+}
+
+// Whether this target has at least 95% of the chance of any that keeps a finish.
+pub spec fn Coach.is_near_likeliest(self, position: Position, target: Bed) -> Bool {
+  every other in board.targets {
+    if position.keeps_finish(other) {
+      @pressure_chance(position, target) >= 0.95 * @pressure_chance(position, other)
+    }
+  }
+}
+
+// `finish_chance` for a pressure dart. It looks the later darts up, since choosing a target weighs
+// every other, and working them all out afresh would keep her waiting.
+fn Coach.pressure_chance(self, position: Position, target: Bed) -> F64 {
+  useful = @chances(target).filter(chance => position.keeps_finish(chance.hit))
+  useful.sum(chance => match position.later_in_turn(chance.hit) {
+    some(next) => chance.probability
+      * (@later_chances.get((next.score, next.darts)) else panic("every finish has a chance"))
+    none => chance.probability
+  })
 }
 
 // The route that begins with this target, and follows the advice from there.
@@ -85,6 +159,9 @@ pub fn Coach.route_through(self, position: Position, target: Bed) -> Route {
 // The probability of checking out in this turn, if she throws at this target and then follows the
 // advice. The planner can't say, since a route to her favorite may be well off the best one's odds.
 pub fn Coach.finish_chance(self, position: Position, target: Bed) -> F64 {
+  claim if position.is_pressure_dart() { identical(result, @pressure_chance(position, target)) }
+
+  if position.is_pressure_dart() { return @pressure_chance(position, target) }
   useful = @chances(target).filter(chance => position.keeps_finish(chance.hit))
   useful.sum(chance => match position.later_in_turn(chance.hit) {
     some(next) => chance.probability * @finish_chance(next, @route(next)[0])

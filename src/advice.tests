@@ -25,7 +25,7 @@ test "a less accurate player is sent to big singles" {
 test "routes lead to the favorite double unless that costs too much" {
   var coach = Coach.new(9, :double(20))
   expect coach.says(52, 3) == "12 D20" and coach.says(52, 1) == "12"
-  coach.favorite = :double(16)
+  coach.set_favorite(:double(16))
   expect coach.says(52, 3) == "20 D16" and coach.says(52, 1) == "20"
   expect coach.says(40, 2) == "D20"
 }
@@ -106,7 +106,7 @@ test "advice is the best target, or the best that's as good and leads to the fav
   set_time_limit(120s)
   var coach = Coach.new(each(1..=10), :bull)
   for favorite in board.targets.filter(bed => bed.is_double()) {
-    coach.favorite = favorite
+    coach.set_favorite(favorite)
     for score in 2..=170 {
       for darts in 1..=3 { coach.check_route(at(score, darts)) }
     }
@@ -227,5 +227,90 @@ test "following the advice has the chance that's shown, and takes under 0.11 tur
     expect (coach.finish_chance(position, advised) - real.finish_chance).abs() < 1e-9
     turns = real.turns + real.repeat_chance * follower.turns(position.turn_start)
     expect -1e-4 < turns - coach.turns(position, advised) < 0.11
+  }
+}
+
+fn pressed(score: rules.Score, darts: rules.Darts) -> Position {
+  Position { ..at(score, darts), is_under_pressure: true }
+}
+
+test "under pressure, the advice goes for this turn" {
+  var coach = Coach.new(7, :double(16))
+  expect coach.says(70, 2) == "D19 D16"
+  expect coach.route(pressed(70, 2)) == [:treble(20), :double(5)]
+  expect coach.route(pressed(62, 2)) == [:treble(12), :double(13)]
+  expect coach.route(pressed(90, 3)) == [:treble(20), :double(15)]
+  expect coach.route(pressed(50, 1)) == [:bull]
+  expect coach.route(pressed(75, 2))[0] != :bull
+  expect coach.route(pressed(99, 2)) == [:treble(19), :single(10)]
+
+  expect coach.route(pressed(50, 2)) == [:single(18), :double(16)]
+  coach.set_favorite(:double(20))
+  expect coach.route(pressed(50, 2)) == [:single(10), :double(20)]
+}
+
+// The pressure advice as the ticket words it, from the odds alone. It's filled in from one dart up.
+type PressureModel { odds: Planner, favorite: Bed, advice: Map<(Int, Int), ModelRoute> = Map() }
+data ModelRoute { targets: List<Bed>, chance: F64 }
+
+// What's left to throw after this hit, if that finishes in this turn.
+fn PressureModel.after(self, score: Int, darts: Int, hit: Bed) -> ModelRoute? {
+  if hit.points() == score and hit is :double(_) | :bull {
+    return ModelRoute { targets: [], chance: 1.0 }
+  }
+
+  @advice.get((score - hit.points(), darts - 1))
+}
+
+fn PressureModel.chance(self, score: Int, darts: Int, target: Bed) -> F64 {
+  @odds.chances(target)
+    .sum(odds => odds.probability * (@after(score, darts, odds.hit)?.chance else 0.0))
+}
+
+fn PressureModel.new(odds: Planner, favorite: Bed) -> PressureModel {
+  var model = PressureModel { odds, favorite }
+  for darts in 1..=3 {
+    for score in 2..=170 {
+      routes = board.targets
+        .filter_map(target => {
+          rest = try model.after(score, darts, target)
+          ModelRoute {
+            targets: [target] + rest.targets,
+            chance: model.chance(score, darts, target),
+          }
+        })
+        .sorted_by(route => -route.chance)
+
+      best = routes.first() else continue
+      favored = routes.first_where(
+        route => route.chance >= 0.95 * best.chance and route.targets.last() == some(favorite)
+      )
+      model.advice[(score, darts)] = favored else best
+    }
+  }
+
+  model
+}
+
+test "the pressure advice and its chance are the model's, at every accuracy and favorite" {
+  set_time_limit(120s)
+  var coach = Coach.new(each(1..=10), :bull)
+  for favorite in board.targets.filter(bed => bed.is_double()) {
+    coach.set_favorite(favorite)
+    for (score, darts), expected in PressureModel.new(coach.planner, favorite).advice {
+      position = pressed(score, darts)
+      expect coach.route(position) == expected.targets
+      expect (coach.finish_chance(position, expected.targets[0]) - expected.chance).abs() < 1e-12
+    }
+  }
+}
+
+test "pressure changes no advice on a score that the darts in hand can't finish" {
+  coach = Coach.new(7, :double(16))
+  for score in 2..=170 {
+    for darts in 1..=3 {
+      if rules.can_finish(score, darts) { continue }
+      expect coach.route(pressed(score, darts)) == coach.route(at(score, darts))
+    }
   }
 }

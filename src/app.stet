@@ -112,7 +112,7 @@ fn App.current_coach(edit self, turn_start: rules.Score) -> Coach {
       Coach.new(@preferences.accuracy, @preferences.favorite, max(turn_start, rules.highest_finish))
   }
 
-  coach.favorite = @preferences.favorite
+  coach.set_favorite(@preferences.favorite)
   @coach = coach
   coach
 }

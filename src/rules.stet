@@ -9,12 +9,13 @@ pub const darts_per_turn = 3
 pub type Score = Int where 2 <= it <= highest_score
 pub type Darts = Int where 1 <= it <= darts_per_turn
 
-// Where a player stands before a dart. `darts` counts those still in hand.
-pub data Position { turn_start: Score, score: Score, darts: Darts }
+// Where a player stands before a dart. `darts` counts those still in hand. A turn is under pressure
+// if there may be no next one.
+pub data Position { turn_start: Score, score: Score, darts: Darts, is_under_pressure: Bool = false }
   where score <= turn_start and (darts < darts_per_turn or score == turn_start)
 
-pub fn new_turn(score: Score) -> Position {
-  Position { turn_start: score, score, darts: darts_per_turn }
+pub fn new_turn(score: Score, is_under_pressure: Bool = false) -> Position {
+  Position { turn_start: score, score, darts: darts_per_turn, is_under_pressure }
 }
 
 pub type Bust = below_zero | left_one | no_double
@@ -63,11 +64,16 @@ pub fn Position.after(self, hit: Bed) -> Position? {
   // No dart can cost her what she scored in an earlier turn.
   claim if result is some(next) { next.score <= next.turn_start <= @turn_start }
 
+  // Pressure lasts for a whole turn, and no longer.
+  claim if result is some(next) {
+    next.is_under_pressure == (@is_under_pressure and next.darts < 3)
+  }
+
   match outcome(@score, hit) {
     :checked_out => none
     :bust(_) => new_turn(@turn_start)
     :leaves(score) if @darts == 1 => new_turn(score)
-    :leaves(score) => Position { turn_start: @turn_start, score, darts: @darts - 1 }
+    :leaves(score) => Position { ..self, score, darts: @darts - 1 }
   }
 }
 
@@ -92,6 +98,9 @@ pub fn can_finish(score: Score, darts: Darts) -> Bool {
     else => score <= 158 or score is 160 | 161 | 164 | 167 | 170
   }
 }
+
+// Whether only this turn counts. A dart that can't lead to a finish in it is played as usual.
+pub fn Position.is_pressure_dart(self) -> Bool { @is_under_pressure and can_finish(@score, @darts) }
 
 // Whether hitting the target checks out, or leaves a finish for the rest of this turn.
 pub fn Position.keeps_finish(self, target: Bed) -> Bool {

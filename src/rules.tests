@@ -42,3 +42,11 @@ test "can_finish agrees with a search of every route" {
     for darts in 1..=3 { expect can_finish(score, darts) == has_route(score, darts) }
   }
 }
+
+test "pressure lasts to the end of the turn, even once no finish is left" {
+  opening = new_turn(119, is_under_pressure: true)
+  expect opening.is_pressure_dart() and not new_turn(119).is_pressure_dart()
+  second = opening.after(:single(20)) else panic("that's no checkout")
+  expect second.is_under_pressure and not second.is_pressure_dart()
+  expect second.after(:treble(20))?.after(:single(7)) == new_turn(32)
+}

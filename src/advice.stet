@@ -184,17 +184,34 @@ pub fn score_after(position: Position, route: [Bed]) -> rules.Score? {
   current.score
 }
 
-pub type Verdict = advised | as_good | costly(extra_turns: F64) | would_bust
+pub type Verdict =
+  | advised
+  | as_good
+  | costly(extra_turns: F64)
+  // A costly choice for a pressure dart.
+  | less_likely(chance: F64, advised_chance: F64)
+  | would_bust
 
 pub fn Coach.judge(self, position: Position, target: Bed) -> Verdict {
   claim (result is :advised) == (target == @route(position)[0])
   claim (result is :would_bust) == rules.is_bust(position.score, target)
-  claim {
+  claim if position.is_pressure_dart() {
+    hers = @finish_chance(position, target)
+    best = @finish_chance(position, @route(position)[0])
+    match result {
+      :advised | :would_bust => true
+      :as_good => hers >= 0.95 * best
+      :less_likely(first, second) =>
+        not (hers >= 0.95 * best) and identical((first, second), (hers, best))
+      :costly(_) => false
+    }
+  } else {
     extra = @forecast(position, target).turns - @forecast(position, @route(position)[0]).turns
     match result {
       :advised | :would_bust => true
       :as_good => extra <= 0.06
       :costly(shown) => not (extra <= 0.06) and identical(shown, extra)
+      :less_likely(_, _) => false
     }
   }
 
@@ -206,6 +223,13 @@ pub fn Coach.judge(self, position: Position, target: Bed) -> Verdict {
 
   // A bust may even save turns, but there's no telling one on purpose from a slip.
   if rules.outcome(position.score, target) is :bust(_) { return :would_bust }
+
+  if position.is_pressure_dart() {
+    (chance, advised_chance) =
+      (@pressure_chance(position, target), @pressure_chance(position, advised))
+    if chance >= pressure_share * advised_chance { return :as_good }
+    return :less_likely(chance, advised_chance)
+  }
 
   extra_turns = @forecast(position, target).turns - @forecast(position, advised).turns
   if extra_turns <= leeway { :as_good } else { :costly(extra_turns) }

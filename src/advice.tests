@@ -314,3 +314,32 @@ test "pressure changes no advice on a score that the darts in hand can't finish"
     }
   }
 }
+
+test "a pressure dart is as good down to 95% of the advice's chance, and less likely below" {
+  set_time_limit(120s)
+  (accuracy, favorite) = each((3, Bed.double(16)), (7, Bed.double(20)), (10, Bed.bull))
+  coach = Coach.new(accuracy, favorite)
+  model = PressureModel.new(coach.planner, favorite)
+  var shares = List<F64>()
+  for (score, darts), advised in model.advice {
+    for target in board.targets {
+      chance = model.chance(score, darts, target)
+      verdict = coach.judge(pressed(score, darts), target)
+      if score - target.points() < 2 and model.after(score, darts, target) is none {
+        expect verdict is :would_bust
+        continue
+      }
+
+      shares.push(chance / advised.chance)
+      if target == advised.targets[0] {
+        expect verdict is :advised
+      } else if chance >= 0.95 * advised.chance {
+        expect verdict is :as_good
+      } else {
+        expect verdict == :less_likely(chance, advised.chance)
+      }
+    }
+  }
+
+  expect shares.any(share => 0.945 < share < 0.95) and shares.any(share => 0.95 < share < 0.955)
+}

@@ -18,7 +18,21 @@ pub fn percent(probability: F64) -> Text {
 }
 
 pub fn position_text(position: Position) -> Text {
-  "{position.score} with {position.darts.with_noun("dart", "darts")}"
+  text = "{position.score} with {position.darts.with_noun("dart", "darts")}"
+  if position.is_pressure_dart() { "{text}, under pressure" } else { text }
+}
+
+// For a list or a table, which has no room for the words. `marked_title` explains the mark.
+pub fn marked_score(position: Position) -> Text {
+  if position.is_pressure_dart() { "{position.score}*" } else { "{position.score}" }
+}
+
+pub fn marked_title(title: Str, listed: [Position]) -> Text {
+  if listed.any(position => position.is_pressure_dart()) {
+    "{title} (* under pressure)"
+  } else {
+    title
+  }
 }
 
 pub fn targets_text(route: [Bed]) -> Text { route.map(bed => bed.label()).join(" ") }

@@ -5,7 +5,8 @@ import ./round { Dart, OpenQuestion }
 import ./rules { Position }
 import ./throwing { Chance }
 
-pub data Choice { route: Route, turns: F64, finish_chance: F64 }
+// A pressure dart has no `turns`, since only this one counts.
+pub data Choice { route: Route, turns: F64?, finish_chance: F64 }
 
 // A bed that the advised dart often strays into, and the new route if the turn goes on.
 pub data Stray { chance: Chance, replan: Route? }
@@ -79,7 +80,7 @@ pub fn advise(question: OpenQuestion, coach: Coach) -> NoThrow {
 fn choice(coach: Coach, position: Position, target: Bed) -> Choice {
   Choice {
     route: coach.route_through(position, target),
-    turns: coach.forecast(position, target).turns,
+    turns: if position.is_pressure_dart() { none } else { coach.forecast(position, target).turns },
     finish_chance: coach.finish_chance(position, target),
   }
 }
@@ -108,6 +109,13 @@ pub fn Finding.is_fluent(self) -> Bool {
 
 pub fn Row.finding(self) -> read Finding? {
   if self is :thrown(finding) { finding } else { none }
+}
+
+pub fn Row.position(self) -> Position {
+  match self {
+    :thrown(finding) => finding.dart.position
+    :no_throw(no_throw) => no_throw.question.position
+  }
 }
 
 pub fn Row.has_hesitated(self) -> Bool {

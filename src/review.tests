@@ -70,6 +70,23 @@ test "the review's forecasts come true when she follows the advice that she's sh
     expect (finished - shown.finish_chance).abs() < 0.012
 
     // This allows 0.05 for luck, beside the 0.11 that advice.tests finds a favorite can cost.
-    expect -0.05 < F64(legs.sum()) / F64(legs.size) - shown.turns < 0.16
+    expect shown.turns is some(turns) and -0.05 < F64(legs.sum()) / F64(legs.size) - turns < 0.16
+  }
+}
+
+test "a pressure dart's chances come true when she follows the pressure advice" {
+  (accuracy, favorite, position) = each(
+    (7, Bed.double(16), rules.new_turn(90)),
+    (9, Bed.double(18), rules.new_turn(81)),
+    (3, Bed.bull, rules.new_turn(32)),
+    (7, Bed.double(16), Position { turn_start: 90, score: 70, darts: 2 }),
+  )
+  (coach, start) = (Coach.new(accuracy, favorite), Position { ..position, is_under_pressure: true })
+  finding = finding_at(coach, start, :single(20))
+  for shown in [finding.advised, finding.chosen] {
+    legs = throw_legs(coach, start, shown.route[0])
+    expect (F64(legs.count(turns => turns == 1)) / F64(legs.size) - shown.finish_chance).abs()
+      < 0.012
+    expect shown.turns is none
   }
 }

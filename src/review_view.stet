@@ -24,7 +24,8 @@ table Column | title: Str    | width: Size {
 pub fn show(edit shown: Review) {
   rows = shown.rows
   var selected = shown.selected
-  ui.panel("Review", height: :fill, padding: (1, 0), () => {
+  title = look.marked_title("Review", rows.map(row => row.position()))
+  ui.panel(title, height: :fill, padding: (1, 0), () => {
     ui.label(summary(rows), style: look.accent)
     columns =
       Column.all.map(column => ui.TableColumn { title: column.title, width: :fixed(column.width) })
@@ -58,7 +59,7 @@ fn cell(row: Row, column: Column) -> (Text, Style) {
 fn dart_cell(finding: Finding, column: Column) -> (Text, Style) {
   dart = finding.dart
   match column {
-    :score => ("{dart.position.score}", look.strong)
+    :score => (look.marked_score(dart.position), look.strong)
     :darts => ("▲".repeat(dart.position.darts), Style {})
     :aimed => (dart.target.label(), Style {})
     :aim_time if dart.used_hint => ("hint", look.warning)
@@ -68,6 +69,8 @@ fn dart_cell(finding: Finding, column: Column) -> (Text, Style) {
       :advised => ("as advised", look.good)
       :as_good => ("as good", look.good)
       :costly(extra_turns) => ("+{extra_turns.to_fixed(2)} turns", look.warning)
+      :less_likely(chance, advised_chance) =>
+        ("{percent(chance)} vs {percent(advised_chance)}", look.warning)
       :would_bust => ("would bust", look.bad)
     }
     :hit => (dart.hit.label(), if finding.is_checkout() { look.accent } else { Style {} })
@@ -83,7 +86,7 @@ fn dart_cell(finding: Finding, column: Column) -> (Text, Style) {
 fn no_throw_cell(no_throw: NoThrow, column: Column) -> (Text, Style) {
   question = no_throw.question
   match column {
-    :score => ("{question.position.score}", look.strong)
+    :score => (look.marked_score(question.position), look.strong)
     :darts => ("▲".repeat(question.position.darts), Style {})
     :aim_time if question.used_hint => ("hint", look.warning)
     :aim_time => time_cell(question.aim_time, is_slow: true)
@@ -99,9 +102,10 @@ fn time_cell(time: Duration, is_slow: Bool) -> (Text, Style) {
 }
 
 fn details(row: Row) {
-  (position, advised, strays) = match row {
-    :thrown(finding) => (finding.dart.position, finding.advised, finding.strays)
-    :no_throw(no_throw) => (no_throw.question.position, no_throw.advised, no_throw.strays)
+  position = row.position()
+  (advised, strays) = match row {
+    :thrown(finding) => (finding.advised, finding.strays)
+    :no_throw(no_throw) => (no_throw.advised, no_throw.strays)
   }
 
   ui.panel(look.position_text(position), height: :fixed(7), padding: (1, 0), () => {
@@ -115,7 +119,9 @@ fn details(row: Row) {
 fn choice_text(position: Position, choice: Choice) -> Text {
   route = look.route_text(position, choice.route).pad_end(26)
   chance = percent(choice.finish_chance).pad_start(3)
-  "{route} {chance} this turn, {choice.turns.to_fixed(2)} turns on average"
+  var text = "{route} {chance} this turn"
+  if choice.turns is some(turns) { text += ", {turns.to_fixed(2)} turns on average" }
+  text
 }
 
 fn stray_text(position: Position, stray: Stray) -> Text {

@@ -698,6 +698,51 @@ test "a score with no throw has the advice and the figures that a dart there has
   expect panel_lines(stumped.press("?{escape}"))[3..] == with_dart[4..7]
 }
 
+fn pressed(turn_start: rules.Score, score: rules.Score, darts: rules.Darts) -> Position {
+  Position { turn_start, score, darts, is_under_pressure: true }
+}
+
+test "a pressure dart is judged by its chance of finishing in this turn" {
+  coach = Coach.new(7, :double(16))
+  for (position, keys, row, good) in [
+    (pressed(90, 70, 2), "t20", "70* ▲▲ T20 0.0s T20 D5 as advised ", 1),
+    (pressed(90, 70, 2), "d19", "70* ▲▲ D19 0.0s T20 D5 6% vs 13% ", 0),
+    (pressed(90, 70, 2), "20", "70* ▲▲ 20 0.0s T20 D5 12% vs 13% ", 0),
+    (pressed(90, 50, 1), "18", "50* ▲ 18 0.0s Bull 0% vs 13% ", 0),
+    (pressed(90, 50, 1), "t20", "50* ▲ T20 0.0s Bull would bust ", 0),
+    (pressed(70, 50, 2), "10", "50* ▲▲ 10 0.0s 18 D16 as good ", 1),
+    (pressed(95, 75, 2), "b", "75* ▲▲ Bull 0.0s T13 D18 as good ", 1),
+    (pressed(119, 99, 2), "t19", "99 ▲▲ T19 0.0s T19 10 as advised ", 1),
+    (
+      Position { turn_start: 90, score: 70, darts: 2 },
+      "d19",
+      "70 ▲▲ D19 0.0s D19 D16 as advised ",
+      1,
+    ),
+    (Position { turn_start: 90, score: 50, darts: 1 }, "18", "50 ▲ 18 0.0s Bull as good ", 1),
+  ] {
+    var trainer = Trainer.at(position, :drill, coach, 1)
+    screen = trainer.press("{keys}\r{escape}")
+    expect panel_lines(screen)[2].first_bytes(row.size) == row
+    expect screen.contains("{good}/1 good targets")
+
+    is_marked = row.contains("*")
+    expect screen.contains("(* under pressure)") == is_marked
+    expect screen.contains(", under pressure") == is_marked
+    expect screen.contains("turns on average") == not is_marked
+  }
+}
+
+test "the details of a pressure dart follow the pressure advice" {
+  var trainer = Trainer.at(pressed(90, 90, 3), :drill, Coach.new(7, :double(16)), 1)
+  expect trainer.press("?").contains("Try T20 D15.")
+  expect panel_lines(trainer.press("20\r{escape}"))[3..6] == [
+    "Yours 20 T20 D5 13% this turn",
+    "Advised T20 D15 17% this turn",
+    "If it hits 20 (61%): 70 left, so T20 D5",
+  ]
+}
+
 test "a round that she ends at once has no review, and adds no drill" {
   var trainer = Trainer.new()
   expect trainer.press("\r").contains("Target?")

@@ -18,14 +18,35 @@ pub Drills is Json
 
 pub fn Drills.new() -> Drills { Drills {} }
 
-// A score is a different problem with each number of darts, but not with each start of the turn.
+// Only a pressure dart is drilled under pressure, and not the other darts of such a turn.
+fn Drill.new(position: Position, repeats_left: Repeats) -> Drill {
+  Drill {
+    position: Position { ..position, is_under_pressure: position.is_pressure_dart() },
+    repeats_left,
+  }
+}
+
+// A score is a different problem with each number of darts, and as a pressure dart, but not with
+// each start of the turn.
 fn Drill.covers(self, position: Position) -> Bool {
-  @position.score == position.score and @position.darts == position.darts
+  @position.score == position.score
+    and @position.darts == position.darts
+    and @position.is_pressure_dart() == position.is_pressure_dart()
 }
 
 // The claims use this in place of `covers`, so that they check it.
 spec fn is_drill_for(drill: Drill, position: Position) -> Bool {
   (drill.position.score, drill.position.darts) == (position.score, position.darts)
+    and as_drilled(drill.position).is_under_pressure == as_drilled(position).is_under_pressure
+}
+
+// Where the drill of this position begins.
+spec fn as_drilled(position: Position) -> Position {
+  if rules.can_finish(position.score, position.darts) {
+    position
+  } else {
+    Position { ..position, is_under_pressure: false }
+  }
 }
 
 // How many fluent darts the drill at this position still needs, which is 0 if there's no drill.
@@ -37,14 +58,14 @@ spec fn darts_owed(queue: [Drill], position: Position) -> Int {
 pub fn Drills.record(edit self, finding: Finding) {
   // A score that made her hesitate will be drilled.
   claim if finding.has_hesitated() or finding.dart.answer?.is_right == false {
-    @queue.last() == some(Drill { position: finding.dart.position, repeats_left: 2 })
+    @queue.last() == some(Drill { position: as_drilled(finding.dart.position), repeats_left: 2 })
   }
 
   // No drill is lost, unless this dart played it fluently.
   claim every drill in old @queue {
     played = finding.dart.position
-    if (drill.position.score, drill.position.darts) == (played.score, played.darts) {
-      finding.is_fluent() or (@queue.last() is some(kept) and kept.position == played)
+    if is_drill_for(drill, played) {
+      finding.is_fluent() or (@queue.last() is some(kept) and kept.position == as_drilled(played))
     } else {
       @queue.has(drill)
     }
@@ -64,7 +85,9 @@ pub fn Drills.record(edit self, finding: Finding) {
   // The other drills stay as they were and in their order, and only this one may follow them.
   spec others = (old @queue).filter(drill => not is_drill_for(drill, finding.dart.position))
   claim @queue.first_items(others.size) == others and @queue.size <= others.size + 1
-  claim if @queue.get(others.size) is some(added) { added.position == finding.dart.position }
+  claim if @queue.get(others.size) is some(added) {
+    added.position == as_drilled(finding.dart.position)
+  }
 
   position = finding.dart.position
   owed: Int = @queue.first_where(drill => drill.covers(position))?.repeats_left else 0
@@ -77,17 +100,17 @@ pub fn Drills.record(edit self, finding: Finding) {
     owed
   }
 
-  if repeats_left > 0 { @queue.push(Drill { position, repeats_left }) }
+  if repeats_left > 0 { @queue.push(Drill.new(position, repeats_left)) }
 }
 
 // Starts a drill afresh, for a score that she hesitated over and left without throwing.
 pub fn Drills.restart(edit self, position: Position) {
   claim @queue
     == (old @queue).filter(drill => not is_drill_for(drill, position))
-      + [Drill { position, repeats_left: 2 }]
+      + [Drill { position: as_drilled(position), repeats_left: 2 }]
 
   @queue.retain(drill => not drill.covers(position))
-  @queue.push(Drill { position, repeats_left: repeats_needed })
+  @queue.push(Drill.new(position, repeats_needed))
 }
 
 // Nothing calls this. Its claim shows that one good dart never ends a drill, and two always do.
@@ -105,11 +128,13 @@ pub fn lasts_two_darts(
   position = stumble.dart.position
   drills.record(stumble)
   drills.record(first)
-  is_kept = drills.queue.any(drill => drill.position == position)
+  drilled = Position { ..position, is_under_pressure: position.is_pressure_dart() }
+  is_kept = drills.queue.any(drill => drill.position == drilled)
   drills.record(second)
   is_kept
     and drills.queue.all(
-      drill => (drill.position.score, drill.position.darts) != (position.score, position.darts)
+      drill => (drill.position.score, drill.position.darts, drill.position.is_pressure_dart())
+        != (drilled.score, drilled.darts, drilled.is_under_pressure)
     )
 }
 

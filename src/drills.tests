@@ -61,3 +61,28 @@ test "scores that stay hard don't keep the others from their turn" {
   for position in drills.next_round() { drills.play(coach, position, time: 9s) }
   expect drills.next_round().map(position => Int(position.score))[..3] == [71, 72, 61]
 }
+
+test "a pressure drill and the ordinary drill of its score don't count toward each other" {
+  coach = Coach.new(7, :double(16))
+  ordinary = Position { turn_start: 90, score: 70, darts: 2 }
+  pressed = Position { ..ordinary, is_under_pressure: true }
+  (first, second) = each((ordinary, pressed), (pressed, ordinary))
+  var drills = Drills.new()
+  drills.play(coach, first, time: 9s)
+  drills.play(coach, second, count_error: 1)
+  expect drills.next_round() == [first, second]
+  for _ in 0..3 { drills.play(coach, first) }
+  expect drills.queue == [Drill { position: second, repeats_left: 2 }]
+}
+
+test "a score that can't be finished has just the ordinary drill, even in a turn under pressure" {
+  coach = Coach.new(7, :double(16))
+  ordinary = Position { turn_start: 119, score: 99, darts: 2 }
+  pressed = Position { ..ordinary, is_under_pressure: true }
+  var drills = Drills.new()
+  drills.play(coach, pressed, uses_hint: true)
+  expect drills.next_round() == [ordinary]
+  drills.restart(pressed)
+  drills.play(coach, pressed)
+  expect drills.queue == [Drill { position: ordinary, repeats_left: 1 }]
+}

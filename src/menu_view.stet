@@ -29,15 +29,19 @@ pub fn drill_key(edit app: App) {
 }
 
 fn drill_list(queue: [Drill]) {
-  ui.panel("Scores to drill", height: :fill, padding: (2, 1), () => {
+  positions = queue
+    .map(drill => drill.position)
+    .sorted_by(position => (position.score, position.is_pressure_dart()))
+  ui.panel(look.marked_title("Scores to drill", positions), height: :fill, padding: (2, 1), () => {
     if queue.is_empty() {
       ui.text("Scores that make you hesitate or miscount will wait here.", style: look.muted)
     }
 
     for darts in reverse 1..=rules.darts_per_turn {
-      scores =
-        queue.filter(drill => drill.position.darts == darts).map(drill => drill.position.score)
-      listed = scores.sorted().map(score => "{score}").join(" ")
+      scores = positions
+        .filter(position => position.darts == darts)
+        .map(position => look.marked_score(position))
+      listed = scores.join(" ")
       if not scores.is_empty() { ui.text("With {darts.with_noun("dart", "darts")}: {listed}") }
     }
   })

@@ -31,13 +31,21 @@ fn questions(play: Play, rows: Size) {
   round = play.round
   spacing: Size = if rows >= rows_with_spacing { 1 } else { 0 }
   ui.column(width: :fill, gap: spacing, padding: (0, spacing), () => {
-    ui.label("{round.kind.title} {round.leg + 1} of {round.starts.size}", style: look.muted)
+    heading(play)
     match round.phase {
       :aiming(position) => aiming(play, position)
       :counting(dart) => counting(play, dart)
       :leg_over => leg_over(play, round.latest_dart() else panic("only a dart ends a score"))
       :round_over => panic("a round that's over gives way to the review")
     }
+  })
+}
+
+fn heading(play: Play) {
+  round = play.round
+  ui.row(gap: 2, () => {
+    ui.label("{round.kind.title} {round.leg + 1} of {round.starts.size}", style: look.muted)
+    if round.is_under_pressure() { ui.label("Under pressure", style: look.bad) }
   })
 }
 

@@ -178,6 +178,15 @@ pub fn Round.question(self) -> entry.Question? {
   }
 }
 
+// Whether she's in the middle of a turn that's under pressure.
+pub fn Round.is_under_pressure(self) -> Bool {
+  match @phase {
+    :aiming(position) => position.is_under_pressure
+    :counting(dart) => dart.position.is_under_pressure
+    :leg_over | :round_over => false
+  }
+}
+
 // The dart that was thrown last for the current starting score, counted or not.
 pub fn Round.latest_dart(self) -> Dart? {
   if @phase is :counting(dart) { dart } else { @darts.last_where(dart => dart.leg == @leg) }

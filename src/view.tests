@@ -743,6 +743,20 @@ test "the details of a pressure dart follow the pressure advice" {
   ]
 }
 
+test "a pressure drill is played under pressure to the end of its turn" {
+  var trainer = Trainer.drilling(pressed(90, 70, 2), Preferences {})
+  screen = trainer.press("?")
+  expect screen.contains("Drill 1 of 1  Under pressure") and screen.contains("Try T20 D5.")
+  trainer.hit(:single(1), aimed_at: board.Bed.treble(20))
+  expect trainer.press("").contains("Under pressure")
+  expect trainer.press("69\r").contains("Under pressure")
+  trainer.hit(:single(19))
+  expect trainer.press("50\r").contains("That ends the turn.")
+
+  menu = trainer.press("\r{escape}")
+  expect menu.contains("Scores to drill (* under pressure)") and menu.contains("With 2 darts: 70* ")
+}
+
 test "a round that she ends at once has no review, and adds no drill" {
   var trainer = Trainer.new()
   expect trainer.press("\r").contains("Target?")

@@ -97,6 +97,7 @@ test "a damaged file is reported and left alone" with scenarios {
   contents = each(
     "shopping list",
     `{"preferences":{"accuracy":11}}`,
+    `{"preferences":{"match_from":401}}`,
     `{"preferences":{"favorite":{"treble":20}}}`,
     `{"drills":{"queue":[{"position":{"turn_start":5,"score":9,"darts":1},"repeats_left":1}]}}`,
   )

@@ -32,7 +32,7 @@ fn drill_list(queue: [Drill]) {
   positions = queue
     .map(drill => drill.position)
     .sorted_by(position => (position.score, position.is_pressure_dart()))
-  ui.panel(look.marked_title("Scores to drill", positions), height: :fill, padding: (2, 1), () => {
+  ui.panel(look.marked_title("Scores to drill", positions), height: :fill, padding: (2, 0), () => {
     if queue.is_empty() {
       ui.text("Scores that make you hesitate or miscount will wait here.", style: look.muted)
     }
@@ -72,19 +72,25 @@ fn value(chosen: Preferences, field: Field) -> Text {
     :favorite => chosen.favorite.label()
     :scores => "{chosen.scores.lowest} to {chosen.scores.highest}"
     :hesitation => chosen.hesitation_seconds.with_noun("second", "seconds")
+    :match_from => "{chosen.match_from}"
+    :opponent => "{chosen.opponent_accuracy} of 10"
   }
 }
 
 fn explanation(chosen: Preferences, field: Field) -> Text {
   match field {
-    :accuracy => {
-      singles = percent(hit_rate(:single(20), chosen.accuracy))
-      doubles = percent(hit_rate(:double(20), chosen.accuracy))
-      trebles = percent(hit_rate(:treble(20), chosen.accuracy))
-      "You hit {singles} of singles, {doubles} of doubles and {trebles} of trebles."
-    }
+    :accuracy => "You hit {hit_rates(chosen.accuracy)}."
     :favorite => "Advice leads to this double when that's about as good as any other."
     :scores => "Practice deals scores from this range."
     :hesitation => "A target or a count that takes longer puts its score in your drills."
+    :match_from => "A match is one leg, and you both count down from this score."
+    :opponent => "It hits {hit_rates(chosen.opponent_accuracy)}."
   }
+}
+
+fn hit_rates(accuracy: throwing.Accuracy) -> Text {
+  singles = percent(hit_rate(:single(20), accuracy))
+  doubles = percent(hit_rate(:double(20), accuracy))
+  trebles = percent(hit_rate(:treble(20), accuracy))
+  "{singles} of singles, {doubles} of doubles and {trebles} of trebles"
 }

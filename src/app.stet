@@ -3,6 +3,7 @@ import random { Rng }
 import ./advice { Coach }
 import ./drills { Drills }
 import ./entry { Entry }
+import ./opponent { Opponent }
 import ./preferences { Field, Preferences, ScoreRange }
 import ./progress { Progress }
 import ./review { Row }
@@ -20,9 +21,18 @@ pub data Play {
   is_entry_refused: Bool = false,
   // For the review, in the order of play.
   rows: List<Row> = [],
+  // Only a match has one.
+  opponent: Opponent? = none,
 }
 
-pub data Review { rows: List<Row>, selected: Size } where selected < rows.size
+pub table MatchResult | title: Str {
+  won                 | "Won"
+  lost                | "Lost"
+  unfinished          | "Unfinished"
+}
+
+pub data Review { rows: List<Row>, selected: Size, match_result: MatchResult? }
+  where selected < rows.size
 
 pub type Screen = menu | play(Play) | review(Review)
 
@@ -34,6 +44,7 @@ pub type App {
   rng: Rng,
   // This is kept for the next round, since making one takes a moment.
   coach: Coach? = none,
+  throws_first_next: Bool = true,
 }
 
 pub fn App.new(start: Progress, seed: Int) -> App {
@@ -74,6 +85,17 @@ pub fn App.start_drill(edit self) {
   var starts = @drills.next_round()
   @rng.shuffle(edit starts)
   if not starts.is_empty() { @start(:drill, starts) }
+}
+
+pub fn App.start_match(edit self) {
+  score = @preferences.match_from
+  coach = @current_coach(score)
+  opponent = Opponent.new(@preferences.opponent_accuracy, score)
+  now = Clock.monotonic()
+  var play = Play { round: Round.new_match(score, now), coach, entry: Entry.new(), opponent }
+  if @throws_first_next { play.begin_her_turn(now) } else { play.let_opponent_throw(edit @rng) }
+  @throws_first_next = not @throws_first_next
+  @screen = :play(play)
 }
 
 fn deal(range: ScoreRange, edit rng: Rng) -> List<Position> {
@@ -117,7 +139,8 @@ fn App.current_coach(edit self, turn_start: rules.Score) -> Coach {
   coach
 }
 
-// Answers the question with what has been typed, or moves on from a finished score.
+// Answers the question with what has been typed, or moves on from a finished score or the
+// opponent's turn.
 pub fn App.confirm(edit self) {
   if edit @screen is :play(play) { play.confirm(edit @rng, Clock.monotonic()) }
   @follow_round()
@@ -179,17 +202,17 @@ fn App.follow_round(edit self) {
     play.rows.push(:thrown(finding))
   }
 
-  if play.round.phase is :round_over { @screen = review_screen(play.rows) }
+  if play.round.phase is :round_over { @screen = review_screen(play.rows, play.match_result()) }
 }
 
 // The review opens at the first row that has something to teach.
-fn review_screen(take rows: List<Row>) -> Screen {
+fn review_screen(take rows: List<Row>, match_result: MatchResult?) -> Screen {
   // No row is left out, and only a round with none goes to the menu.
   claim if result is :review(shown) { identical(shown.rows, rows) } else { rows.is_empty() }
 
   if rows.is_empty() { return :menu }
   first_lesson = rows.find_where(row => not row.is_fluent())
-  :review(Review { rows, selected: first_lesson else 0 })
+  :review(Review { rows, selected: first_lesson else 0, match_result })
 }
 
 pub fn Play.type_key(edit self, key: Char) {
@@ -206,15 +229,36 @@ fn Play.clear_entry(edit self) { (@entry, @is_entry_refused) = (Entry.new(), fal
 fn Play.confirm(edit self, edit rng: Rng, now: MonotonicTime) {
   typed = @entry
   @clear_entry()
-  question = @round.question() else return @round.next_leg(now)
+  question = @round.question() else return @move_on(now)
   match question {
     :target => match typed.target() {
       some(target) => @round.throw(target, throwing.throw(target, @coach.accuracy(), edit rng), now)
       none => @is_entry_refused = not typed.is_empty()
     }
     :count => match typed.count() {
-      some(count) => @round.answer(count, now)
+      some(count) => {
+        @round.answer(count, now)
+        if @round.phase is :waiting(_) { @let_opponent_throw(edit rng) }
+      }
       none => @is_entry_refused = not typed.is_empty()
     }
   }
+}
+
+fn Play.move_on(edit self, now: MonotonicTime) {
+  if @match_result() is some(:unfinished) { @begin_her_turn(now) } else { @round.next_leg(now) }
+}
+
+fn Play.begin_her_turn(edit self, now: MonotonicTime) { @round.begin_turn(now) }
+
+fn Play.let_opponent_throw(edit self, edit rng: Rng) {
+  edit opponent = @opponent else panic("a match has an opponent")
+  opponent.take_turn(edit rng)
+}
+
+// How the match stands, or none if this isn't one. A checkout wins it, even if she leaves at once.
+pub fn Play.match_result(self) -> MatchResult? {
+  opponent = try @opponent
+  if opponent.score is none { return :lost }
+  if @round.darts.last() is some(dart) and dart.is_checkout() { :won } else { :unfinished }
 }

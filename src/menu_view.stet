@@ -17,8 +17,13 @@ pub fn show(edit app: App) {
 
   drill_list(app.drills.queue)
   if ui.is_pressed(:enter, help: "practice") or ui.is_pressed(:char('p')) { app.start_practice() }
+  match_key(edit app)
   drill_key(edit app)
   if ui.is_pressed(:char('q'), help: "quit") { ui.quit() }
+}
+
+pub fn match_key(edit app: App) {
+  if ui.is_pressed(:char('m'), help: "match") { app.start_match() }
 }
 
 pub fn drill_key(edit app: App) {

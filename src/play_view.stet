@@ -35,6 +35,7 @@ fn questions(play: Play, rows: Size) {
     match round.phase {
       :aiming(position) => aiming(play, position)
       :counting(dart) => counting(play, dart)
+      :waiting(score) => waiting(play, score)
       :leg_over => leg_over(play, round.latest_dart() else panic("only a dart ends a score"))
       :round_over => panic("a round that's over gives way to the review")
     }
@@ -44,7 +45,12 @@ fn questions(play: Play, rows: Size) {
 fn heading(play: Play) {
   round = play.round
   ui.row(gap: 2, () => {
-    ui.label("{round.kind.title} {round.leg + 1} of {round.starts.size}", style: look.muted)
+    match play.opponent {
+      some(opponent) => ui.label("Opponent on {opponent.score else 0}", style: look.strong)
+      none =>
+        ui.label("{round.kind.title} {round.leg + 1} of {round.starts.size}", style: look.muted)
+    }
+
     if round.is_under_pressure() { ui.label("Under pressure", style: look.bad) }
   })
 }
@@ -62,8 +68,11 @@ pub fn handle_keys(edit app: App) {
     })
   }
 
-  if ui.is_pressed(:tab, help: "skip score") { app.skip_score() }
-  if ui.is_pressed(:escape, help: "end round") { app.stop_round() }
+  is_match = app.screen is :play(current) and current.round.kind is :match_play
+  if not is_match and ui.is_pressed(:tab, help: "skip score") { app.skip_score() }
+  if ui.is_pressed(:escape, help: if is_match { "end match" } else { "end round" }) {
+    app.stop_round()
+  }
 }
 
 fn aiming(play: Play, position: Position) {
@@ -93,6 +102,23 @@ fn counting(play: Play, dart: Dart) {
   prompt(play, :count)
 }
 
+fn waiting(play: Play, score: rules.Score) {
+  turn = play.opponent?.last_turn else panic("she waits only once the opponent has thrown")
+  ui.column(height: :fixed(scoreboard_rows), () => large_number(score))
+  message_area(() => if play.round.latest_dart() is some(dart) { marking(dart) })
+  ui.column(() => {
+    ui.label("The opponent was on {turn.start}.")
+    ui.label("It hit {look.targets_text(turn.hits)}.", style: look.strong)
+    match turn.outcome {
+      :leaves(left) => ui.label("That leaves it on {left}.")
+      :bust(_) => ui.label("Bust: it's back on {turn.start}.")
+      :checked_out => ui.label("Game shot! The opponent wins.", style: look.accent)
+    }
+
+    ui.label("Press Enter when you're ready.", style: look.muted)
+  })
+}
+
 fn leg_over(play: Play, last: Dart) {
   next = last.position.after(last.hit)
   ui.column(height: :fixed(scoreboard_rows), () => large_number(next?.score else 0))
@@ -101,6 +127,7 @@ fn leg_over(play: Play, last: Dart) {
     if next is none {
       thrown = play.round.darts.count(dart => dart.leg == last.leg)
       ui.label("Game shot! Out in {thrown.with_noun("dart", "darts")}.", style: look.accent)
+      if play.match_result() is some(:won) { ui.label("You win.", style: look.accent) }
     } else {
       ui.label("That ends the turn.", style: look.strong)
     }

@@ -24,7 +24,13 @@ table Column | title: Str    | width: Size {
 pub fn show(edit shown: Review) {
   rows = shown.rows
   var selected = shown.selected
-  title = look.marked_title("Review", rows.map(row => row.position()))
+  heading: Text = if shown.match_result is some(ending) {
+    "Review: {ending.title}"
+  } else {
+    "Review"
+  }
+
+  title = look.marked_title(heading, rows.map(row => row.position()))
   ui.panel(title, height: :fill, padding: (1, 0), () => {
     ui.label(summary(rows), style: look.accent)
     columns =

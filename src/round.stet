@@ -3,7 +3,7 @@
 import ./board { Bed }
 import ./entry { Count }
 import ./geometry { Point }
-import ./rules { Position }
+import ./rules { Position, Score }
 
 pub data Answer { count: Count, is_right: Bool }
 
@@ -21,16 +21,21 @@ pub data Dart {
   answer: Answer? = none,
 }
 
+pub fn Dart.is_checkout(self) -> Bool { @position.after(@hit) is none }
+
 // A target question that she hasn't answered.
 pub data OpenQuestion { position: Position, aim_time: Duration, used_hint: Bool }
 
-// Practice plays each score until it's checked out, and a drill only to the end of the turn.
+// Practice plays each score until it's checked out, and a drill only to the end of the turn. A
+// match is one score, which she plays a turn at a time.
 pub table Kind | title: Str {
   practice     | "Practice"
   drill        | "Drill"
+  match_play   | "Match"
 }
 
-pub type Phase = aiming(Position) | counting(Dart) | leg_over | round_over
+// She's `waiting`, on her score, while it's the opponent's turn.
+pub type Phase = aiming(Position) | counting(Dart) | waiting(Score) | leg_over | round_over
 
 pub type Starts = List<Position> where not it.is_empty()
 
@@ -47,6 +52,16 @@ pub type Round {
 
 pub fn Round.new(kind: Kind, take starts: Starts, now: MonotonicTime) -> Round {
   Round { kind, phase: :aiming(starts[0]), starts, asked_at: now }
+}
+
+// A match begins with her waiting, whoever is to throw first.
+pub fn Round.new_match(score: Score, now: MonotonicTime) -> Round {
+  Round {
+    kind: :match_play,
+    phase: :waiting(score),
+    starts: [rules.new_turn(score)],
+    asked_at: now,
+  }
 }
 
 // After a bust, the restored score is as right as calling the bust, since it's what remains.
@@ -111,12 +126,14 @@ pub fn Round.answer(edit self, count: Count, now: MonotonicTime) {
   }
 
   // Play goes on from the real score, whatever she typed. Practice ends at a checkout, and a drill
-  // with its turn.
+  // with its turn. In a match she waits after each turn, unless she has checked out.
   claim if old @phase is :counting(dart) {
     if @phase is :aiming(next) {
       dart.position.after(dart.hit) == some(next)
         and (@kind is :practice or next.darts < 3)
         and @asked_at == now
+    } else if @phase is :waiting(score) {
+      @kind is :match_play and dart.position.after(dart.hit) == rules.new_turn(score)
     } else {
       @phase is :leg_over
         and (dart.position.after(dart.hit) is none
@@ -127,12 +144,26 @@ pub fn Round.answer(edit self, count: Count, now: MonotonicTime) {
   :counting(dart) = @phase else panic("no count was asked for")
   answer = Answer { count, is_right: is_right(dart.position, dart.hit, count) }
   @darts.push(Dart { ..dart, count_time: now - @asked_at, answer })
-  next = match @kind {
-    :practice => dart.position.after(dart.hit)
-    :drill => dart.position.later_in_turn(dart.hit)
+  next = dart.position.after(dart.hit) else return @enter(:leg_over, now)
+  is_same_turn = next.darts < rules.darts_per_turn
+  phase: Phase = match @kind {
+    _ if is_same_turn => :aiming(next)
+    :practice => :aiming(next)
+    :drill => :leg_over
+    :match_play => :waiting(next.score)
   }
 
-  @enter(if next is some(position) { :aiming(position) } else { :leg_over }, now)
+  @enter(phase, now)
+}
+
+// Her clock starts only now, however long she has looked at the opponent's turn.
+pub fn Round.begin_turn(edit self, now: MonotonicTime) {
+  claim old @phase is :waiting(waited_on)
+    and @phase == :aiming(rules.new_turn(waited_on))
+    and @asked_at == now
+
+  :waiting(score) = @phase else panic("she isn't waiting for her turn")
+  @enter(:aiming(rules.new_turn(score)), now)
 }
 
 // Moves on to the next starting score, whether or not this one was finished.
@@ -174,7 +205,7 @@ pub fn Round.question(self) -> entry.Question? {
   match @phase {
     :aiming(_) => :target
     :counting(_) => :count
-    :leg_over | :round_over => none
+    :waiting(_) | :leg_over | :round_over => none
   }
 }
 
@@ -183,7 +214,7 @@ pub fn Round.is_under_pressure(self) -> Bool {
   match @phase {
     :aiming(position) => position.is_under_pressure
     :counting(dart) => dart.position.is_under_pressure
-    :leg_over | :round_over => false
+    :waiting(_) | :leg_over | :round_over => false
   }
 }
 

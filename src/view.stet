@@ -18,6 +18,7 @@ pub fn show(edit app: App) {
 
       // Enter does nothing here, so that pressing it once too often doesn't lose the review.
       if ui.is_pressed(:char('p'), help: "practice") { app.start_practice() }
+      menu_view.match_key(edit app)
       menu_view.drill_key(edit app)
       if ui.is_pressed(:escape, help: "menu") { app.screen = :menu }
       if ui.is_pressed(:char('q'), help: "quit") { ui.quit() }

@@ -5,6 +5,7 @@ import ./app { Play }
 import ./drills { Drills }
 import ./entry { Entry }
 import ./helpers { middle_of, wait }
+import ./opponent { Opponent }
 import ./preferences { Preferences }
 import ./progress { Progress }
 import ./round { Dart, Round }
@@ -28,7 +29,8 @@ fn Trainer.new(seed: Int = 1) -> Trainer {
 fn Trainer.at(position: Position, kind: round.Kind, coach: Coach, seed: Int) -> Trainer {
   var trainer = Trainer.new(seed)
   played = Round.new(kind, [position], Clock.monotonic())
-  trainer.app.screen = :play(Play { round: played, coach, entry: Entry.new() })
+  opponent: Opponent? = if kind is :match_play { Opponent.new(7, 40) } else { none }
+  trainer.app.screen = :play(Play { round: played, coach, entry: Entry.new(), opponent })
   trainer
 }
 
@@ -585,7 +587,8 @@ test "a score is drilled exactly when she hesitated, however she leaves the ques
   (kind, coach) = (each(round.Kind.all), Coach.new(9, :double(16)))
   position = Position { turn_start: 61, score: 61, darts: each(1, 2, 3) }
   for question in entry.Question.all {
-    for way in WayOut.all {
+    // Tab doesn't leave a question in a match.
+    for way in WayOut.all.filter(way => not (way is :skip and kind is :match_play)) {
       for (time, uses_hint) in [(4990ms, false), (5010ms, false), (1h, false), (1s, true)] {
         var trainer = Trainer.at(position, kind, coach, 1)
         if uses_hint { _ = trainer.press("?") }
@@ -851,6 +854,127 @@ test "the review has each dart and each hesitation, in the order of play, and no
   }
 }
 
+// Begins her turn in a match, at accuracy 7 with D16 as her favorite.
+fn Trainer.in_match(position: Position, opponent_score: rules.Score) -> Trainer {
+  var trainer = Trainer.at(position, :match_play, Coach.new(7, :double(16), position.turn_start), 1)
+  if edit trainer.app.screen is :play(play) { play.opponent = Opponent.new(7, opponent_score) }
+  trainer
+}
+
+fn Trainer.opponent(self) -> Opponent {
+  :play(play) = @app.screen else panic("no round is being played")
+  play.opponent else panic("this isn't a match")
+}
+
+// Finds a seed with which the opponent's next turn is these darts, and goes on with that.
+fn Trainer.make_opponent_hit(edit self, hits: [board.Bed]) {
+  before = @opponent()
+  for seed in 0..100_000 {
+    var opponent = copy before, rng = random.new(seed)
+    opponent.take_turn(edit rng)
+    if opponent.last_turn is some(turn) and turn.hits == hits {
+      screen = @app.screen
+      @app = App.new(@app.progress(), seed)
+      @app.screen = screen
+      return
+    }
+  }
+
+  panic("the opponent never hits those")
+}
+
+// Hits each bed and counts it rightly. Returns the last screen.
+fn Trainer.score(edit self, hits: [board.Bed]) -> Text {
+  for hit in hits {
+    @hit(hit)
+    _ = @press(@right_count())
+  }
+
+  @press("")
+}
+
+const three_misses: List<board.Bed> = [:miss, :miss, :miss]
+
+test "she throws first in her first match, and the opponent in the next" {
+  var trainer = Trainer.new()
+  opening = trainer.press("m")
+  expect opening.contains("Opponent on 501") and shows_position(opening, rules.new_turn(501))
+  _ = trainer.score([:treble(20), :single(20)])
+  trainer.hit(:single(1))
+  expect trainer.press("420").contains("Opponent on 501") and trainer.opponent().last_turn is none
+
+  shown = trainer.press("\r")
+  turn = trainer.opponent().last_turn else panic("the opponent didn't throw")
+  rest = 501 - turn.hits.sum(hit => Int(hit.points()))
+  expect turn.hits.size == 3
+    and shown.contains("It hit {turn.hits.map(hit => hit.label()).join(" ")}.")
+  expect shown.contains("That leaves it on {rest}.")
+  expect shown.contains("Right.") and shown.contains("421 - 1 = 420.")
+
+  _ = wait(10s)
+  expect trainer.press("t20?\t\x7f") == shown
+  resumed = trainer.press(each("\r", " "))
+  expect resumed.contains("Opponent on {rest}") and shows_position(resumed, rules.new_turn(420))
+  expect resumed.contains("Target? _") and not resumed.contains("Try")
+
+  review = trainer.press(escape)
+  expect review.contains("Review: Unfinished") and review.contains(" 0 hesitations")
+  expect panel_lines(review).count(line => line.contains("▲")) == 3
+
+  expect trainer.press("m").contains("The opponent was on 501.")
+  expect trainer.press(escape).contains("Favorite double")
+  expect trainer.press("m").contains("Target?") and trainer.opponent().last_turn is none
+}
+
+test "Tab does nothing in a match" {
+  var trainer = Trainer.in_match(rules.new_turn(40), 100)
+  for keys in ["?d2", "\x7f\x7f1\r3"] {
+    before = trainer.cells_after(keys)
+    _ = wait(1m)
+    expect trainer.cells_after("\t") == before and trainer.darts_owed() == []
+    expect not trainer.press("").contains("skip")
+  }
+}
+
+test "the opponent busts as she would, and wins by checking out first" {
+  var trainer = Trainer.in_match(rules.new_turn(100), 32)
+  trainer.make_opponent_hit([:single(16), :single(8), :single(13)])
+  bust = trainer.score(three_misses)
+  expect bust.contains("It hit 16 8 13.") and bust.contains("Bust: it's back on 32.")
+  resumed = trainer.press("\r")
+  expect resumed.contains("Opponent on 32") and shows_position(resumed, rules.new_turn(100))
+
+  trainer.make_opponent_hit([:double(16)])
+  lost = trainer.score(three_misses)
+  expect lost.contains("It hit D16.") and lost.contains("The opponent wins.")
+  review = trainer.press(each("\r", " ", escape))
+  expect review.contains("Review: Lost") and review.contains("0 checkouts, 0/6 good targets")
+  expect trainer.darts_owed() == []
+}
+
+test "she wins by checking out first, and the opponent throws no more" {
+  var trainer = Trainer.in_match(rules.new_turn(52), 32)
+  _ = trainer.score([:single(20)])
+  trainer.hit(:double(16))
+  expect not trainer.press("").contains("win")
+  if each(true, false) {
+    expect trainer.press(each("0\r", "9\r")).contains("You win.")
+      and trainer.opponent().last_turn is none
+    _ = trainer.press(each("\r", " ", escape))
+  } else {
+    _ = trainer.press(escape)
+  }
+
+  expect trainer.press("").contains("Review: Won") and trainer.press("").contains("1 checkout,")
+}
+
+test "her bust ends her turn, and the opponent throws" {
+  var trainer = Trainer.in_match(rules.new_turn(181), 301)
+  screen = trainer.score([:treble(20), :treble(20), :treble(20)])
+  expect screen.contains("back to 181.") and screen.contains("The opponent was on 301.")
+  expect shows_position(trainer.press("\r"), rules.new_turn(181))
+}
+
 // Whole answers are here too, since single keys would rarely get far into a round.
 const inputs = [
   "t20\r",
@@ -864,6 +988,7 @@ const inputs = [
   "?",
   "d",
   "p",
+  "m",
   "7",
   "\x7f",
   escape,

@@ -249,7 +249,10 @@ fn Play.move_on(edit self, now: MonotonicTime) {
   if @match_result() is some(:unfinished) { @begin_her_turn(now) } else { @round.next_leg(now) }
 }
 
-fn Play.begin_her_turn(edit self, now: MonotonicTime) { @round.begin_turn(now) }
+fn Play.begin_her_turn(edit self, now: MonotonicTime) {
+  opponent = @opponent else panic("a match has an opponent")
+  @round.begin_turn(opponent.is_threatening(), now)
+}
 
 fn Play.let_opponent_throw(edit self, edit rng: Rng) {
   edit opponent = @opponent else panic("a match has an opponent")

@@ -73,6 +73,19 @@ test "a score that she quits over is drilled in the next run" with scenarios {
   })
 }
 
+test "an old folder opens, and a miscount in a match is drilled in the next run" with scenarios {
+  on_machine(() => {
+    write_file("darts/progress.json", `{"preferences":{"accuracy":8},"drills":{"queue":[]}}`)
+    first = launch("darts")
+    press(first, "", "‹ 501 ›")
+    press(first, "m", "Opponent on 501")
+    press(first, "t20\r999\r", "Not 999.")
+    first.type_text("\x03")
+    expect first.wait_for_exit(5s) == 130
+    press(launch("darts"), "d?", "Try T20 T20 T20, leaving 321.")
+  })
+}
+
 test "a change is saved within a second or so, even if the program is killed" with scenarios {
   on_machine(() => {
     first = launch("darts")

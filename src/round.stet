@@ -157,13 +157,13 @@ pub fn Round.answer(edit self, count: Count, now: MonotonicTime) {
 }
 
 // Her clock starts only now, however long she has looked at the opponent's turn.
-pub fn Round.begin_turn(edit self, now: MonotonicTime) {
+pub fn Round.begin_turn(edit self, is_under_pressure: Bool, now: MonotonicTime) {
   claim old @phase is :waiting(waited_on)
-    and @phase == :aiming(rules.new_turn(waited_on))
+    and @phase == :aiming(rules.new_turn(waited_on, is_under_pressure))
     and @asked_at == now
 
   :waiting(score) = @phase else panic("she isn't waiting for her turn")
-  @enter(:aiming(rules.new_turn(score)), now)
+  @enter(:aiming(rules.new_turn(score, is_under_pressure)), now)
 }
 
 // Moves on to the next starting score, whether or not this one was finished.

@@ -968,11 +968,161 @@ test "she wins by checking out first, and the opponent throws no more" {
   expect trainer.press("").contains("Review: Won") and trainer.press("").contains("1 checkout,")
 }
 
+test "a miscount far from a finish starts an ordinary drill" {
+  position = Position { turn_start: 497, score: 437, darts: 2 }
+  var trainer = Trainer.in_match(position, 301)
+  _ = trainer.press("t20\r999\r")
+  trainer.app = App.new(trainer.app.progress(), 1)
+  expect trainer.press("d").contains("Drill 1 of 1") and trainer.position() == position
+}
+
 test "her bust ends her turn, and the opponent throws" {
   var trainer = Trainer.in_match(rules.new_turn(181), 301)
   screen = trainer.score([:treble(20), :treble(20), :treble(20)])
   expect screen.contains("back to 181.") and screen.contains("The opponent was on 301.")
   expect shows_position(trainer.press("\r"), rules.new_turn(181))
+}
+
+// Like `in_match`, but the program decides whether her turn is under pressure.
+fn Trainer.facing(score: rules.Score, opponent_score: rules.Score) -> Trainer {
+  var trainer = Trainer.in_match(rules.new_turn(score), opponent_score)
+  if edit trainer.app.screen is :play(play) {
+    play.round = Round.new_match(score, Clock.monotonic())
+  }
+
+  trainer.app.confirm()
+  trainer
+}
+
+test "her turn is under pressure when the opponent is likely to check out" {
+  for (opponent_score, is_pressed, hint) in [
+    (32, true, "T20 D5"),
+    (70, false, "D19 D16"),
+    (100, false, "D19 D16"),
+  ] {
+    var trainer = Trainer.facing(90, opponent_score)
+    expect trainer.press("").contains("Under pressure") == is_pressed
+    _ = trainer.score([:single(20)])
+    screen = trainer.press("?")
+    expect screen.contains("Under pressure") == is_pressed and screen.contains("Try {hint}.")
+    expect screen.contains("Opponent on {opponent_score}")
+  }
+}
+
+test "a score that she can't finish is advised and drilled as usual, though she's under pressure" {
+  var trainer = Trainer.facing(119, 32)
+  _ = trainer.score([:single(20)])
+  screen = trainer.press("?")
+  expect screen.contains("Under pressure") and screen.contains("Try T19 10, leaving 32.")
+  expect panel_lines(trainer.press(escape)).has("99 ▲▲ hint T19 10 no throw")
+  expect trainer.press(escape).contains("With 2 darts: 99 ")
+  expect not trainer.press("d").contains("Under pressure")
+}
+
+test "a hint under pressure starts a drill of its own, beside the ordinary one" {
+  var drills = Drills.new()
+  drills.restart(Position { turn_start: 90, score: 70, darts: 2 })
+  var trainer = Trainer.new()
+  trainer.app = App.new(Progress { drills }, 1)
+  trainer.app.screen = Trainer.facing(90, 32).app.screen
+  _ = trainer.score([:single(20)])
+  expect panel_lines(trainer.press("?{escape}")).has("70* ▲▲ hint T20 D5 no throw")
+
+  // This is all that a restart keeps.
+  trainer.app = App.new(trainer.app.progress(), 1)
+  expect trainer.press("").contains("With 2 darts: 70 70* ")
+  for _ in 0..2 {
+    _ = trainer.press("d")
+    for _ in 0..2 {
+      if not trainer.press("").contains("Under pressure") {
+        trainer.hit(:double(19))
+        _ = trainer.press("32\r")
+      }
+
+      _ = trainer.press("\t")
+    }
+  }
+
+  expect trainer.darts_owed() == [2]
+  screen = trainer.press("d?")
+  expect screen.contains("Drill 1 of 1  Under pressure") and screen.contains("Try T20 D5.")
+}
+
+// The score after this dart, by the spec's words, or none for a bust.
+fn counted_down(score: Int, hit: board.Bed) -> Int? {
+  rest = score - hit.points()
+  if rest > 1 or (rest == 0 and hit is :double(_) | :bull) { rest } else { none }
+}
+
+// The score after these darts, which have to be one whole turn.
+fn after_turn(start: Int, hits: [board.Bed]) -> Int {
+  var score = start
+  for at, hit in hits {
+    rest = counted_down(score, hit)
+    expect (at == 2 or (rest else 0) == 0) == (at == hits.size - 1)
+    score = rest else start
+  }
+
+  score
+}
+
+test "whole matches agree with a plain scoreboard" {
+  set_time_limit(120s)
+  (accuracy, opponent_accuracy, match_from) = each((10, 9, 501), (6, 8, 101), (3, 3, 101))
+  var trainer = Trainer.new(accuracy), rng = random.new(accuracy), winners = Set<Bool>()
+  trainer.app.preferences = Preferences { accuracy, opponent_accuracy, match_from }
+  its_coach = Coach.new(opponent_accuracy, :double(20), match_from)
+  var miscounted = Set<Position>()
+  for number in 0..6 {
+    var screen = trainer.press("m"), is_her_turn = number % 2 == 0
+    var hers: Int = match_from, its: Int = match_from, thrown = List<Position>()
+    while hers > 0 and its > 0 {
+      if is_her_turn {
+        its_start = rules.new_turn(its)
+        is_pressed = its_coach.finish_chance(its_start, its_coach.route(its_start)[0]) >= 0.4
+        expect trainer.position() == rules.new_turn(hers, is_pressed)
+        var hits = List<board.Bed>()
+        while trainer.round().phase is :aiming(position) {
+          expect screen.contains("Opponent on {its} ") or screen.contains("Opponent on {its}\n")
+          expect screen.contains("Under pressure") == is_pressed
+          thrown.push(position)
+          _ = trainer.press(trainer.advised_target())
+          hits.push(trainer.dart().hit)
+          is_miscount = rng.below(9) == 0
+          if is_miscount {
+            miscounted.add(Position {
+              ..position,
+              turn_start: position.score,
+              is_under_pressure: position.is_pressure_dart(),
+            })
+          }
+
+          screen = trainer.press(if is_miscount { "999\r" } else { trainer.right_count() })
+        }
+
+        hers = after_turn(hers, hits)
+      } else {
+        turn = trainer.opponent().last_turn else panic("the opponent didn't throw")
+        expect screen.contains("The opponent was on {its}.")
+        its = after_turn(its, turn.hits)
+        if its > 0 { screen = trainer.press("\r") }
+      }
+
+      is_her_turn = not is_her_turn
+    }
+
+    winners.add(hers == 0)
+    expect screen.contains("You win.") == (hers == 0)
+    expect screen.contains("The opponent wins.") == (its == 0)
+    expect trainer.press("\r").contains(if hers == 0 { "Review: Won" } else { "Review: Lost" })
+    :review(shown) = trainer.app.screen else panic("there's no review")
+    expect shown.rows.map(row => row.position()) == thrown
+    for drill in trainer.app.drills.queue {
+      expect miscounted.has(Position { ..drill.position, turn_start: drill.position.score })
+    }
+  }
+
+  expect winners.size == 2
 }
 
 // Whole answers are here too, since single keys would rarely get far into a round.

@@ -196,8 +196,8 @@ pub fn Coach.judge(self, position: Position, target: Bed) -> Verdict {
   claim (result is :advised) == (target == @route(position)[0])
   claim (result is :would_bust) == rules.is_bust(position.score, target)
   claim if position.is_pressure_dart() {
-    hers = @finish_chance(position, target)
-    best = @finish_chance(position, @route(position)[0])
+    hers = @pressure_chance(position, target)
+    best = @pressure_chance(position, @route(position)[0])
     match result {
       :advised | :would_bust => true
       :as_good => hers >= 0.95 * best

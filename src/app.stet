@@ -1,6 +1,7 @@
 // The state of the interface, and what the trainee can do to it.
 import random { Rng }
 import ./advice { Coach }
+import ./board
 import ./drills { Drills }
 import ./entry { Entry }
 import ./opponent { Opponent }
@@ -227,6 +228,28 @@ pub fn Play.erase_key(edit self) {
 fn Play.clear_entry(edit self) { (@entry, @is_entry_refused) = (Entry.new(), false) }
 
 fn Play.confirm(edit self, edit rng: Rng, now: MonotonicTime) {
+  // The opponent takes one whole turn when she has counted the last dart of hers, and at no other
+  // time. Her score is what her own dart left.
+  claim if old @opponent is some(before) {
+    @opponent is some(after)
+      and if old @round.phase is :counting(dart) and @round.phase is :waiting(score) {
+        opponent.has_taken_one_turn(before, after)
+          and dart.position.after(dart.hit) == rules.new_turn(score)
+          and @round.darts.size == old @round.darts.size + 1
+      } else {
+        identical(after, before)
+      }
+  }
+
+  // Then she has a whole turn from that score, unless the opponent has checked out.
+  claim if old @round.phase is :waiting(score) and old @opponent is some(rival) {
+    if rival.score is not none {
+      @round.phase == :aiming(rules.new_turn(score, rival.is_threatening()))
+    } else {
+      @round.phase is :round_over
+    }
+  }
+
   typed = @entry
   @clear_entry()
   question = @round.question() else return @move_on(now)
@@ -246,7 +269,8 @@ fn Play.confirm(edit self, edit rng: Rng, now: MonotonicTime) {
 }
 
 fn Play.move_on(edit self, now: MonotonicTime) {
-  if @match_result() is some(:unfinished) { @begin_her_turn(now) } else { @round.next_leg(now) }
+  if @round.phase is not :waiting(_) { return @round.next_leg(now) }
+  if @match_result() is some(:lost) { @round.stop(now) } else { @begin_her_turn(now) }
 }
 
 fn Play.begin_her_turn(edit self, now: MonotonicTime) {
@@ -255,12 +279,22 @@ fn Play.begin_her_turn(edit self, now: MonotonicTime) {
 }
 
 fn Play.let_opponent_throw(edit self, edit rng: Rng) {
+  // Its darts never change her score or her darts, and add no row to her review.
+  claim identical(self, Play { ..old self, opponent: @opponent })
+
   edit opponent = @opponent else panic("a match has an opponent")
   opponent.take_turn(edit rng)
 }
 
 // How the match stands, or none if this isn't one. A checkout wins it, even if she leaves at once.
 pub fn Play.match_result(self) -> MatchResult? {
+  claim (result == :lost) == (@opponent is some(rival) and rival.score is none)
+  claim (result == :won)
+    == (@opponent?.score is not none
+      and @round.darts.last() is some(last)
+      and board.counts_double(last.hit)
+      and board.worth(last.hit) == last.position.score)
+
   opponent = try @opponent
   if opponent.score is none { return :lost }
   if @round.darts.last() is some(dart) and dart.is_checkout() { :won } else { :unfinished }

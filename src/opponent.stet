@@ -47,6 +47,9 @@ pub fn Opponent.take_turn(edit self, edit rng: Rng) {
   start = @score else panic("a checkout ends the match")
   var position = rules.new_turn(start), hits = List<Bed>()
   loop {
+    invariant position.turn_start == start and position.darts == 3 - hits.size
+    invariant position.score == start - hits.sum(hit => board.worth(hit))
+
     target = @coach.route(position)[0]
     hit = geometry.bed_at(throwing.throw(target, @coach.accuracy(), edit rng))
     hits.push(hit)

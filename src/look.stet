@@ -29,7 +29,7 @@ pub fn marked_score(position: Position) -> Text {
 
 pub fn marked_title(title: Str, listed: [Position]) -> Text {
   if listed.any(position => position.is_pressure_dart()) {
-    "{title} (* under pressure)"
+    "{title} (* means under pressure)"
   } else {
     title
   }

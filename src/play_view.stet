@@ -104,7 +104,11 @@ fn counting(play: Play, dart: Dart) {
 
 fn waiting(play: Play, score: rules.Score) {
   turn = play.opponent?.last_turn else panic("she waits only once the opponent has thrown")
-  ui.column(height: :fixed(scoreboard_rows), () => large_number(score))
+  ui.column(height: :fixed(scoreboard_rows), () => {
+    large_number(score)
+    ui.label("You're on {score}.", style: look.muted)
+  })
+
   message_area(() => if play.round.latest_dart() is some(dart) { marking(dart) })
   ui.column(() => {
     ui.label("The opponent was on {turn.start}.")

@@ -739,7 +739,7 @@ test "a pressure dart is judged by its chance of finishing in this turn" {
     expect screen.contains("{good}/1 good targets")
 
     is_marked = row.contains("*")
-    expect screen.contains("(* under pressure)") == is_marked
+    expect screen.contains("(* means under pressure)") == is_marked
     expect screen.contains(", under pressure") == is_marked
     expect screen.contains("turns on average") == not is_marked
   }
@@ -766,7 +766,8 @@ test "a pressure drill is played under pressure to the end of its turn" {
   expect trainer.press("50\r").contains("That ends the turn.")
 
   menu = trainer.press("\r{escape}")
-  expect menu.contains("Scores to drill (* under pressure)") and menu.contains("With 2 darts: 70* ")
+  expect menu.contains("Scores to drill (* means under pressure)")
+    and menu.contains("With 2 darts: 70* ")
 }
 
 test "a round that she ends at once has no review, and adds no drill" {
@@ -908,7 +909,7 @@ test "she throws first in her first match, and the opponent in the next" {
   rest = 501 - turn.hits.sum(hit => Int(hit.points()))
   expect turn.hits.size == 3
     and shown.contains("It hit {turn.hits.map(hit => hit.label()).join(" ")}.")
-  expect shown.contains("That leaves it on {rest}.")
+  expect shown.contains("That leaves it on {rest}.") and shown.contains("You're on 420.")
   expect shown.contains("Right.") and shown.contains("421 - 1 = 420.")
 
   _ = wait(10s)
@@ -1156,6 +1157,18 @@ test "any keys work on a screen of any size" {
   }
 
   expect not trainer.app.drills.queue.is_empty()
+}
+
+test "the longest lines of a match and its review fit 80 by 24" {
+  var trainer = Trainer.in_match(pressed(170, 110, 2), 100)
+  trainer.hit(:single(1), aimed_at: board.Bed.bull)
+  for keys in ["-999\r?x\r", "b\r-999\r", escape, escape] {
+    expect not trainer.press(keys).contains("…")
+  }
+
+  trainer.app.preferences = Preferences { accuracy: 1, match_from: 501 }
+  _ = trainer.press("m")
+  for keys in ["?b\r-999\r", escape] { expect not trainer.press(keys).contains("…") }
 }
 
 test "the prompt and the hint fit a small terminal" {

@@ -1,6 +1,7 @@
 // Types into the built program, PROGRAM, on a terminal of its own, and checks what it draws.
 //
-// It uses the lowest accuracy, which takes the most planning, and the highest scores.
+// It uses the lowest accuracy for both players, which takes the most planning, and the highest
+// scores.
 import exec
 import io
 import net
@@ -29,6 +30,14 @@ const steps = [
   ("?\t", "no throw"),
   ("d", "Drill 1 of 1"),
   ("\x1b", "With 3 darts: 1"),
+  ("\x1b[B\x1b[B\x1b[B\x1b[D\x1b[D\x1b[D\x1b[D\x1b[D\x1b[D", "Opponent           ‹ 1 of 10"),
+  ("m", "Opponent on 501"),
+  ("?", "Try "),
+  ("t20\r999\rt20\r999\rt20\r999\r", "The opponent was on 501."),
+  (" ", "Target?"),
+  ("\x1b", "Review: Unfinished"),
+  ("m", "The opponent was on 501."),
+  ("\x1b", "Scores to drill"),
 ]
 
 fn main() {

@@ -100,7 +100,12 @@ pub fn can_finish(score: Score, darts: Darts) -> Bool {
 }
 
 // Whether only this turn counts. A dart that can't lead to a finish in it is played as usual.
-pub fn Position.is_pressure_dart(self) -> Bool { @is_under_pressure and can_finish(@score, @darts) }
+pub fn Position.is_pressure_dart(self) -> Bool {
+  // Other claims rely on this to say which darts they cover.
+  claim result == (@is_under_pressure and can_finish(@score, @darts))
+
+  @is_under_pressure and can_finish(@score, @darts)
+}
 
 // Whether hitting the target checks out, or leaves a finish for the rest of this turn.
 pub fn Position.keeps_finish(self, target: Bed) -> Bool {

@@ -102,7 +102,11 @@ pub fn can_finish(score: Score, darts: Darts) -> Bool {
 // Whether only this turn counts. A dart that can't lead to a finish in it is played as usual.
 pub fn Position.is_pressure_dart(self) -> Bool {
   // Other claims rely on this to say which darts they cover.
-  claim result == (@is_under_pressure and can_finish(@score, @darts))
+  claim every target: Bed {
+    if @is_under_pressure and @keeps_finish(target) { result }
+  }
+
+  claim if result { @is_under_pressure and can_finish(@score, @darts) }
 
   @is_under_pressure and can_finish(@score, @darts)
 }

@@ -118,8 +118,16 @@ fn Coach.quickest_targets(self, position: Position) -> List<Bed> {
 }
 
 fn Coach.likeliest_targets(self, position: Position) -> List<Bed> {
+  claim every target in result {
+    planner.is_sensible(position, target) and @is_near_likeliest(position, target)
+  }
+
   choices = planner.candidates(position)
   chances = choices.map(target => @pressure_chance(position, target))
+  prove every other in board.targets {
+    if position.keeps_finish(other) { choices.has(other) }
+  }
+
   choices.filter(target => {
     chance = @pressure_chance(position, target)
     chances.all(other => chance >= pressure_share * other)

@@ -43,6 +43,9 @@ pub fn Planner.covers(self, turn_start: Score) -> Bool { turn_start - 2 < @plans
 // left out, because it would teach a beginner to give up on scores that she should set up.
 pub fn candidates(position: Position) -> List<Bed> {
   claim every target in result { is_sensible(position, target) }
+  claim every target in board.targets {
+    if position.keeps_finish(target) { result.has(target) }
+  }
 
   if rules.can_finish(position.score, position.darts) {
     board.targets.filter(target => position.keeps_finish(target))

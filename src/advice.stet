@@ -124,9 +124,6 @@ fn Coach.likeliest_targets(self, position: Position) -> List<Bed> {
 
   choices = planner.candidates(position)
   chances = choices.map(target => @pressure_chance(position, target))
-  prove every other in board.targets {
-    if position.keeps_finish(other) { choices.has(other) }
-  }
 
   choices.filter(target => {
     chance = @pressure_chance(position, target)

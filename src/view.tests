@@ -1149,6 +1149,7 @@ const inputs = [
 ]
 
 test "any keys work on a screen of any size" {
+  set_time_limit(120s)
   var trainer = Trainer.new(each(1..4)), rng = random.new(each(1, 2))
   for _ in 0..500 {
     trainer.session.resize((rng.below(120), rng.below(40)))

@@ -1,8 +1,7 @@
 # Notes
 
 ## Open questions
-- **Is a match "Unfinished" if she presses Esc once it's decided?** Today it isn't, since whoever checks out first wins (rule 11). It's "Won" as soon as her dart checks out, even if she leaves before counting it, and "Lost" if she leaves the screen that shows the opponent's checkout.
-- **Should a verdict show more digits when both chances round alike?** On a long finish, a costly choice under pressure can read "2% vs 2%" or "<1% vs <1%". Today it has whole percents, as the ticket's examples do.
+None.
 
 ## Rules that must always hold
 1. I check out exactly when a double or the bull takes me to zero, whichever route I chose.
@@ -18,6 +17,8 @@
 11. The opponent plays by the same rules as I do, we take turns, and whoever checks out first wins.
 12. The opponent's darts never change my score, and are never among my review's rows or my drills.
 13. A pressure dart's advised target has at least 95% of the chance of any target that keeps a finish.
+14. Totals and averages come from where the darts really landed, whatever I typed.
+15. The opponent's darts never count in my figures, nor mine in its.
 
 ## Other rules
 - The bull (50) is a double. The outer bull (25) isn't.
@@ -36,10 +37,15 @@
 - A hint counts as a hesitation, and a miscount is drilled too. Leaving a question by Tab, Esc or quitting is a hesitation if its time had run out or she had asked for a hint, and otherwise isn't.
 - The review opens on the first row that isn't a quick, well chosen and rightly counted dart. A round or a match with no rows ends at the menu.
 - A match is one leg, from 101, 301 or 501. She throws first in a run's first match, and then they alternate, whether or not a match was finished. Tab does nothing in it.
+- Esc once a match is decided gives "Won" or "Lost", even before she has counted her winning dart.
+- In a match, a line has the beds that she has hit in her turn and their total, as in "T20 20: 80" or "20 T20: bust". There's none before a turn's first dart, and it stays through the opponent's turn or her win. The opponent's beds get their total in the same way.
+- A match and its review show both three-dart averages: the points taken off in this match, times three, divided by the darts thrown. A miss is a dart. A turn that busts takes off nothing, and only the darts thrown in it count.
+- An average has one decimal, with a half rounded up, and is "-" before that player's first dart. Each match starts afresh, and none of this is saved. Practice and drills have no line for the turn and no averages.
+- Her dart joins the line and her average only once she has counted it, since either could give away a bust or a checkout (rule 7). One that she leaves uncounted by Esc is in the review's average.
 - The opponent throws once she has counted the last dart of her turn. It has the odds of its own accuracy, aims by the ordinary advice for that with D20 as its favorite, and never feels pressure.
 - Her whole turn is under pressure when the opponent, following its advice, has at least a 40% chance of checking out in its next turn. A pressure dart is one in such a turn, at a score that the darts in her hand can finish.
 - For a pressure dart, a target's chance is that of finishing in this turn, following the pressure advice after it. Of the targets that keep a finish, those with at least 95% of the best chance are equally good, and the advice is the likeliest of those that leads to the favorite, or else the likeliest.
-- Another choice for a pressure dart is "as good" if it has at least 95% of the advice's chance, unless it would bust. Otherwise it's costly, and its verdict gives both chances, hers first.
+- Another choice for a pressure dart is "as good" if it has at least 95% of the advice's chance, unless it would bust. Otherwise it's costly, and its verdict gives both chances, hers first, or says "less likely" where they would read alike.
 - The review marks a pressure dart's row, with or without a throw, and leaves out its average turns. Its routes, strays and chances follow the pressure advice, as hints do.
 - A drill is a score with a number of darts in hand, and is played to the end of that turn. A round has up to ten, those that have waited longest, in a random order.
 - A stumble on a pressure dart starts a pressure drill, which is played under pressure, with no opponent. It's separate from the ordinary drill of the same score and darts, and neither counts toward the other. A round may have both kinds.

@@ -75,8 +75,7 @@ fn dart_cell(finding: Finding, column: Column) -> (Text, Style) {
       :advised => ("as advised", look.good)
       :as_good => ("as good", look.good)
       :costly(extra_turns) => ("+{extra_turns.to_fixed(2)} turns", look.warning)
-      :less_likely(chance, advised_chance) =>
-        ("{percent(chance)} vs {percent(advised_chance)}", look.warning)
+      :less_likely(chance, advised_chance) => (chances_text(chance, advised_chance), look.warning)
       :would_bust => ("would bust", look.bad)
     }
     :hit => (dart.hit.label(), if finding.is_checkout() { look.accent } else { Style {} })
@@ -88,6 +87,14 @@ fn dart_cell(finding: Finding, column: Column) -> (Text, Style) {
     :count_time => time_cell(dart.count_time, finding.is_slow_count)
   }
 }
+
+fn chances_text(chance: F64, advised_chance: F64) -> Text {
+  (hers, advised) = (percent(chance), percent(advised_chance))
+  if hers == advised { "less likely" } else { "{hers} vs {advised}" }
+}
+
+expect chances_text(0.026, 0.034) == "less likely" and chances_text(0.024, 0.026) == "2% vs 3%"
+expect chances_text(0.001, 0.004) == "less likely" and chances_text(0.0, 0.004) == "0% vs <1%"
 
 fn no_throw_cell(no_throw: NoThrow, column: Column) -> (Text, Style) {
   question = no_throw.question

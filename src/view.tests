@@ -745,6 +745,14 @@ test "a pressure dart is judged by its chance of finishing in this turn" {
   }
 }
 
+test "a costly choice is less likely where both chances would read alike" {
+  var trainer = Trainer.drilling(pressed(125, 125, 3), Preferences {})
+  _ = trainer.press("t20\r")
+  screen = trainer.press("{trainer.right_count()}{escape}")
+  expect screen.contains(" less likely ") and not screen.contains(" vs ")
+  expect screen.contains("0/1 good targets") and trainer.darts_owed() == [2]
+}
+
 test "the details of a pressure dart follow the pressure advice" {
   var trainer = Trainer.at(pressed(90, 90, 3), :drill, Coach.new(7, :double(16)), 1)
   expect trainer.press("?").contains("Try T20 D15.")

@@ -5,6 +5,7 @@ import ./board { Bed }
 import ./entry { Count }
 import ./round { Dart }
 import ./rules { Position }
+import ./scoring { Turn }
 
 pub const strong = Style { bold: true }
 pub const muted = Style { dim: true }
@@ -43,6 +44,12 @@ pub fn route_text(position: Position, route: [Bed]) -> Text {
   left = advice.score_after(position, route) else return targets
   is_bust = left != position.score - route.sum(bed => Int(bed.points()))
   if is_bust { "{targets}, a bust" } else { "{targets}, leaving {left}" }
+}
+
+// Such as "T20 20: 80", or "20 T20: bust".
+pub fn turn_text(turn: Turn) -> Text {
+  beds = targets_text(turn.hits)
+  if turn.total() is some(total) { "{beds}: {total}" } else { "{beds}: bust" }
 }
 
 pub fn count_text(count: Count) -> Text {

@@ -4,13 +4,11 @@ import ./advice { Coach }
 import ./board { Bed }
 import ./geometry
 import ./rules { Score }
+import ./scoring { Turn }
 import ./throwing { Accuracy }
 
 // She's under pressure when the opponent has at least this chance of checking out in its next turn.
 const threatening_chance = 0.4
-
-// `outcome` is that of the last dart.
-pub data Turn { start: Score, hits: List<Bed>, outcome: rules.Outcome }
 
 pub type Opponent {
   coach: Coach,

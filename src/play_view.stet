@@ -78,7 +78,7 @@ pub fn handle_keys(edit app: App) {
 fn aiming(play: Play, position: Position) {
   latest = play.round.latest_dart()
   scoreboard(position, position.darts)
-  message_area(() => {
+  message_area(play, () => {
     if latest is some(dart) { marking(dart) }
     if latest is not none and position.darts == rules.darts_per_turn { ui.label("New turn.") }
   })
@@ -92,7 +92,7 @@ fn aiming(play: Play, position: Position) {
 // Nothing here may depend on the dart's outcome, or it would give the answer away.
 fn counting(play: Play, dart: Dart) {
   scoreboard(dart.position, dart.position.darts - 1)
-  message_area(() => {
+  message_area(play, () => {
     ui.label("You aimed at {dart.target.label()}.")
     landed = if dart.hit is :miss { "It missed the board." } else { "It hit {dart.hit.label()}." }
     style = if dart.hit == dart.target { look.good } else { look.warning }
@@ -109,10 +109,10 @@ fn waiting(play: Play, score: rules.Score) {
     ui.label("You're on {score}.", style: look.muted)
   })
 
-  message_area(() => if play.round.latest_dart() is some(dart) { marking(dart) })
+  message_area(play, () => if play.round.latest_dart() is some(dart) { marking(dart) })
   ui.column(() => {
     ui.label("The opponent was on {turn.start}.")
-    ui.label("It hit {look.targets_text(turn.hits)}.", style: look.strong)
+    ui.label("It hit {look.turn_text(turn)}.", style: look.strong)
     match turn.outcome {
       :leaves(left) => ui.label("That leaves it on {left}.")
       :bust(_) => ui.label("Bust: it's back on {turn.start}.")
@@ -126,7 +126,7 @@ fn waiting(play: Play, score: rules.Score) {
 fn leg_over(play: Play, last: Dart) {
   next = last.position.after(last.hit)
   ui.column(height: :fixed(scoreboard_rows), () => large_number(next?.score else 0))
-  message_area(() => marking(last))
+  message_area(play, () => marking(last))
   ui.column(() => {
     if next is none {
       thrown = play.round.darts.count(dart => dart.leg == last.leg)
@@ -152,7 +152,15 @@ fn scoreboard(position: Position, darts_in_hand: Size) {
 }
 
 // Its height is fixed, so that the prompt below it never moves.
-fn message_area(children: fn()) { ui.column(height: :fixed(4), children) }
+fn message_area(play: Play, messages: fn()) {
+  ui.column(height: :fixed(4), () => {
+    if play.round.counted_turn() is some(turn) {
+      ui.label(look.turn_text(turn), style: look.strong)
+    }
+
+    messages()
+  })
+}
 
 fn marking(dart: Dart) {
   answer = dart.answer else panic("play goes on only after a count")

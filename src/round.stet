@@ -4,6 +4,7 @@ import ./board { Bed }
 import ./entry { Count }
 import ./geometry { Point }
 import ./rules { Position, Score }
+import ./scoring { Turn }
 
 pub data Answer { count: Count, is_right: Bool }
 
@@ -209,12 +210,28 @@ pub fn Round.question(self) -> entry.Question? {
   }
 }
 
-// Whether she's in the middle of a turn that's under pressure.
-pub fn Round.is_under_pressure(self) -> Bool {
+// Where she stands for the dart that she's asked about.
+fn Round.position(self) -> Position? {
   match @phase {
-    :aiming(position) => position.is_under_pressure
-    :counting(dart) => dart.position.is_under_pressure
-    :waiting(_) | :leg_over | :round_over => false
+    :aiming(position) => position
+    :counting(dart) => dart.position
+    :waiting(_) | :leg_over | :round_over => none
+  }
+}
+
+// Whether she's in the middle of a turn that's under pressure.
+pub fn Round.is_under_pressure(self) -> Bool { @position()?.is_under_pressure else false }
+
+// The turn of a match that she's in or has just ended. It leaves out a dart that she has yet to
+// count, which could give the answer away, so it's none until she has counted the turn's first.
+pub fn Round.counted_turn(self) -> Turn? {
+  if @kind is not :match_play or @position()?.darts == rules.darts_per_turn { return none }
+  last = try @darts.last()
+  thrown = rules.darts_per_turn - last.position.darts + 1
+  Turn {
+    start: last.position.turn_start,
+    hits: @darts.last_items(thrown).map(dart => dart.hit),
+    outcome: rules.outcome(last.position.score, last.hit),
   }
 }
 

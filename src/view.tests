@@ -11,6 +11,8 @@ import ./progress { Progress }
 import ./round { Dart, Round }
 import ./rules { Position }
 import ./board
+import ./geometry
+import ./throwing
 
 const escape = "\x1b"
 const up = "\x1b[A"
@@ -877,11 +879,21 @@ fn Trainer.opponent(self) -> Opponent {
 
 // Finds a seed with which the opponent's next turn is these darts, and goes on with that.
 fn Trainer.make_opponent_hit(edit self, hits: [board.Bed]) {
-  before = @opponent()
+  start = @opponent().score else panic("it has checked out")
+  accuracy = @app.preferences.opponent_accuracy
+  coach = Coach.new(accuracy, :double(20), start)
+
+  // Its targets are worked out once, since that takes far longer than a throw.
+  var targets = List<board.Bed>(), next: Position? = rules.new_turn(start)
+  for hit in hits {
+    from = next else panic("its turn is over before that")
+    targets.push(coach.route(from)[0])
+    next = from.later_in_turn(hit)
+  }
+
   for seed in 0..100_000 {
-    var opponent = copy before, rng = random.new(seed)
-    opponent.take_turn(edit rng)
-    if opponent.last_turn is some(turn) and turn.hits == hits {
+    var rng = random.new(seed)
+    if targets.map(target => geometry.bed_at(throwing.throw(target, accuracy, edit rng))) == hits {
       screen = @app.screen
       @app = App.new(@app.progress(), seed)
       @app.screen = screen
@@ -916,7 +928,7 @@ test "she throws first in her first match, and the opponent in the next" {
   turn = trainer.opponent().last_turn else panic("the opponent didn't throw")
   rest = 501 - turn.hits.sum(hit => Int(hit.points()))
   expect turn.hits.size == 3
-    and shown.contains("It hit {turn.hits.map(hit => hit.label()).join(" ")}.")
+    and shown.contains("It hit {turn.hits.map(hit => hit.label()).join(" ")}: {501 - rest}.")
   expect shown.contains("That leaves it on {rest}.") and shown.contains("You're on 420.")
   expect shown.contains("Right.") and shown.contains("421 - 1 = 420.")
 
@@ -949,13 +961,13 @@ test "the opponent busts as she would, and wins by checking out first" {
   var trainer = Trainer.in_match(rules.new_turn(100), 32)
   trainer.make_opponent_hit([:single(16), :single(8), :single(13)])
   bust = trainer.score(three_misses)
-  expect bust.contains("It hit 16 8 13.") and bust.contains("Bust: it's back on 32.")
+  expect bust.contains("It hit 16 8 13: bust.") and bust.contains("Bust: it's back on 32.")
   resumed = trainer.press("\r")
   expect resumed.contains("Opponent on 32") and shows_position(resumed, rules.new_turn(100))
 
   trainer.make_opponent_hit([:double(16)])
   lost = trainer.score(three_misses)
-  expect lost.contains("It hit D16.") and lost.contains("The opponent wins.")
+  expect lost.contains("It hit D16: 32.") and lost.contains("The opponent wins.")
   review = trainer.press(each("\r", " ", escape))
   expect review.contains("Review: Lost") and review.contains("0 checkouts, 0/6 good targets")
   expect trainer.darts_owed() == []
@@ -1057,6 +1069,100 @@ test "a hint under pressure starts a drill of its own, beside the ordinary one" 
   expect screen.contains("Drill 1 of 1  Under pressure") and screen.contains("Try T20 D5.")
 }
 
+// Begins a run's first match, in which she throws first.
+fn Trainer.match_from(score: preferences.MatchStart) -> Trainer {
+  var trainer = Trainer.new()
+  trainer.app.preferences.match_from = score
+  _ = trainer.press("m")
+  trainer
+}
+
+// Hits the bed and types this count. Returns the screen.
+fn Trainer.count(edit self, hit: board.Bed, count: Str) -> Text {
+  @hit(hit)
+  @press("{count}\r")
+}
+
+// The lines to the right of the board, with one space between their words.
+fn side_lines(screen: Str) -> List<Text> {
+  screen.lines().map(line => {
+    var side = ""
+    for at, char in line.char_list() {
+      if at >= 48 { side.push_char(char) }
+    }
+
+    side.words().list().join(" ")
+  })
+}
+
+// The line for her turn, which is the only one that has beds and nothing else before a colon.
+fn turn_line(screen: Str) -> Text? {
+  side_lines(screen).first_where(line => {
+    (beds, total) = line.cut(':')
+    total is not none and beds.words().all(word => board.all_beds.any(bed => bed.label() == word))
+  })
+}
+
+test "a line keeps up with her turn, and stays through the opponent's" {
+  var trainer = Trainer.match_from(501)
+  expect turn_line(trainer.press("")) is none
+  expect turn_line(trainer.count(:treble(20), "441")) == "T20: 60"
+  expect turn_line(trainer.count(:single(20), "421")) == "T20 20: 80"
+  trainer.make_opponent_hit([:single(20), :single(1), :single(5)])
+  screen = trainer.count(:single(1), "420")
+  expect turn_line(screen) == "T20 20 1: 81" and screen.contains("It hit 20 1 5: 26.")
+  expect turn_line(trainer.press("\r")) is none
+
+  expect turn_line(trainer.count(:single(18), "402")) == "18: 18"
+  expect turn_line(trainer.count(:miss, "402")) == "18 Miss: 18"
+  expect turn_line(trainer.press("{escape}m")) is none
+}
+
+test "her figures come from where the dart landed, whatever she typed" {
+  var trainer = Trainer.match_from(501)
+  trainer.hit(:treble(19), aimed_at: each(board.Bed.treble(19), board.Bed.bull))
+  screen = trainer.press(each("454\r", "b\r", "0\r"))
+  expect screen.contains("Not ") and turn_line(screen) == "T19: 57"
+}
+
+test "a turn that busts scores nothing" {
+  var trainer = Trainer.match_from(101)
+  expect turn_line(trainer.score([:single(20), :single(20), :single(1)])) == "20 20 1: 41"
+  _ = trainer.press("\r")
+  expect turn_line(trainer.count(:single(20), "40")) == "20: 20"
+  expect turn_line(trainer.count(:treble(20), "b")) == "20 T20: bust"
+}
+
+test "her winning turn stays on the screen" {
+  var trainer = Trainer.match_from(101)
+  screen = trainer.score([:treble(20), :single(1), :double(20)])
+  expect turn_line(screen) == "T20 1 D20: 101" and screen.contains("You win.")
+}
+
+test "a dart joins her figures only once she has counted it" {
+  var trainer = Trainer.match_from(101)
+  _ = trainer.score([:treble(20), :single(1), :miss])
+  _ = trainer.press("\r")
+  before = trainer.score(three_misses[..each(0..3)])
+
+  // On 40, these leave a score, check out and bust.
+  trainer.hit(each(board.Bed.single(20), board.Bed.double(20), board.Bed.treble(20)))
+  for keys in ["", "x\r", trainer.right_count().trim()] {
+    screen = trainer.press(keys)
+    expect turn_line(screen) == turn_line(before)
+  }
+}
+
+test "practice and drills have none of a match's figures" {
+  position = each(pressed(125, 125, 3), pressed(90, 70, 2), rules.new_turn(125))
+  var trainer =
+    Trainer.at(position, each(round.Kind.practice, round.Kind.drill), Coach.new(7, :double(16)), 1)
+  var screens =
+    [trainer.press("")] + List.filled_by(position.darts, _ => trainer.score([:single(1)]))
+  screens.push(trainer.press(escape))
+  for screen in screens { expect turn_line(screen) is none }
+}
+
 // The score after this dart, by the spec's words, or none for a bust.
 fn counted_down(score: Int, hit: board.Bed) -> Int? {
   rest = score - hit.points()
@@ -1075,6 +1181,14 @@ fn after_turn(start: Int, hits: [board.Bed]) -> Int {
   score
 }
 
+// How these darts of a turn read, by the ticket's words.
+fn plain_turn_text(start: Int, hits: [board.Bed]) -> Text {
+  beds = hits.map(hit => hit.label()).join(" ")
+  var score = start
+  for hit in hits { score = counted_down(score, hit) else return "{beds}: bust" }
+  "{beds}: {start - score}"
+}
+
 test "whole matches agree with a plain scoreboard" {
   set_time_limit(120s)
   (accuracy, opponent_accuracy, match_from) = each((10, 9, 501), (6, 8, 101), (3, 3, 101))
@@ -1090,6 +1204,7 @@ test "whole matches agree with a plain scoreboard" {
         its_start = rules.new_turn(its)
         is_pressed = its_coach.finish_chance(its_start, its_coach.route(its_start)[0]) >= 0.4
         expect trainer.position() == rules.new_turn(hers, is_pressed)
+        expect turn_line(screen) is none
         var hits = List<board.Bed>()
         while trainer.round().phase is :aiming(position) {
           expect screen.contains("Opponent on {its} ") or screen.contains("Opponent on {its}\n")
@@ -1107,12 +1222,14 @@ test "whole matches agree with a plain scoreboard" {
           }
 
           screen = trainer.press(if is_miscount { "999\r" } else { trainer.right_count() })
+          expect turn_line(screen) == plain_turn_text(hers, hits)
         }
 
         hers = after_turn(hers, hits)
       } else {
         turn = trainer.opponent().last_turn else panic("the opponent didn't throw")
         expect screen.contains("The opponent was on {its}.")
+        expect screen.contains("It hit {plain_turn_text(its, turn.hits)}.")
         its = after_turn(its, turn.hits)
         if its > 0 { screen = trainer.press("\r") }
       }

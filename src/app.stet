@@ -10,6 +10,7 @@ import ./progress { Progress }
 import ./review { Row }
 import ./round { Round }
 import ./rules { Position }
+import ./scoring { Tallies }
 import ./throwing
 
 const scores_per_practice = 5
@@ -32,7 +33,7 @@ pub table MatchResult | title: Str {
   unfinished          | "Unfinished"
 }
 
-pub data Review { rows: List<Row>, selected: Size, match_result: MatchResult? }
+pub data Review { rows: List<Row>, selected: Size, match_result: MatchResult?, tallies: Tallies? }
   where selected < rows.size
 
 pub type Screen = menu | play(Play) | review(Review)
@@ -203,17 +204,19 @@ fn App.follow_round(edit self) {
     play.rows.push(:thrown(finding))
   }
 
-  if play.round.phase is :round_over { @screen = review_screen(play.rows, play.match_result()) }
+  if play.round.phase is :round_over {
+    @screen = review_screen(play.rows, play.match_result(), play.tallies())
+  }
 }
 
 // The review opens at the first row that has something to teach.
-fn review_screen(take rows: List<Row>, match_result: MatchResult?) -> Screen {
+fn review_screen(take rows: List<Row>, match_result: MatchResult?, tallies: Tallies?) -> Screen {
   // No row is left out, and only a round with none goes to the menu.
   claim if result is :review(shown) { identical(shown.rows, rows) } else { rows.is_empty() }
 
   if rows.is_empty() { return :menu }
   first_lesson = rows.find_where(row => not row.is_fluent())
-  :review(Review { rows, selected: first_lesson else 0, match_result })
+  :review(Review { rows, selected: first_lesson else 0, match_result, tallies })
 }
 
 pub fn Play.type_key(edit self, key: Char) {
@@ -284,6 +287,12 @@ fn Play.let_opponent_throw(edit self, edit rng: Rng) {
 
   edit opponent = @opponent else panic("a match has an opponent")
   opponent.take_turn(edit rng)
+}
+
+// What each average is worked out from, or none if this isn't a match.
+pub fn Play.tallies(self) -> Tallies? {
+  opponent = try @opponent
+  Tallies { hers: @round.tally(), opponents: opponent.tally }
 }
 
 // How the match stands, or none if this isn't one. A checkout wins it, even if she leaves at once.

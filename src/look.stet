@@ -5,7 +5,7 @@ import ./board { Bed }
 import ./entry { Count }
 import ./round { Dart }
 import ./rules { Position }
-import ./scoring { Turn }
+import ./scoring { Tally, Turn }
 
 pub const strong = Style { bold: true }
 pub const muted = Style { dim: true }
@@ -52,6 +52,11 @@ pub fn turn_text(turn: Turn) -> Text {
   if turn.total() is some(total) { "{beds}: {total}" } else { "{beds}: bust" }
 }
 
+pub fn average_text(tally: Tally) -> Text {
+  tenths = tally.average_tenths() else return "-"
+  "{tenths / 10}.{tenths % 10}"
+}
+
 pub fn count_text(count: Count) -> Text {
   match count {
     :remains(left) => "{left}"
@@ -79,4 +84,8 @@ table bust_text(reason: rules.Bust) -> Str {
 expect route_text(rules.new_turn(76), [:treble(20), :double(8)]) == "T20 D8"
 expect route_text(rules.new_turn(76), [:treble(20), :single(8)]) == "T20 8, leaving 8"
 expect route_text(rules.new_turn(40), [:treble(20)]) == "T20, a bust"
+expect average_text(Tally {}) == "-" and average_text(Tally { darts: 2 }) == "0.0"
+expect average_text(Tally { points: 99, darts: 4 }) == "74.3"
+expect average_text(Tally { points: 1, darts: 60 }) == "0.1"
+expect average_text(Tally { points: 1, darts: 61 }) == "0.0"
 expect percent(0.0) == "0%" and percent(0.001) == "<1%" and percent(0.256) == "26%"

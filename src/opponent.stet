@@ -4,7 +4,7 @@ import ./advice { Coach }
 import ./board { Bed }
 import ./geometry
 import ./rules { Score }
-import ./scoring { Turn }
+import ./scoring { Tally, Turn }
 import ./throwing { Accuracy }
 
 // She's under pressure when the opponent has at least this chance of checking out in its next turn.
@@ -15,6 +15,7 @@ pub type Opponent {
   // This is none once it has checked out.
   pub readonly score: Score?,
   pub readonly last_turn: Turn? = none,
+  pub readonly tally: Tally = Tally {},
 }
 
 pub fn Opponent.new(accuracy: Accuracy, score: Score) -> Opponent {
@@ -53,6 +54,8 @@ pub fn Opponent.take_turn(edit self, edit rng: Rng) {
     hits.push(hit)
     position = position.later_in_turn(hit) else {
       @score = position.after(hit)?.score
+      @tally.points += start - (@score else 0)
+      @tally.darts += hits.size
       @last_turn = Turn { start, hits, outcome: rules.outcome(position.score, hit) }
       return
     }

@@ -77,7 +77,7 @@ pub fn handle_keys(edit app: App) {
 
 fn aiming(play: Play, position: Position) {
   latest = play.round.latest_dart()
-  scoreboard(position, position.darts)
+  scoreboard(play, position, position.darts)
   message_area(play, () => {
     if latest is some(dart) { marking(dart) }
     if latest is not none and position.darts == rules.darts_per_turn { ui.label("New turn.") }
@@ -91,7 +91,7 @@ fn aiming(play: Play, position: Position) {
 
 // Nothing here may depend on the dart's outcome, or it would give the answer away.
 fn counting(play: Play, dart: Dart) {
-  scoreboard(dart.position, dart.position.darts - 1)
+  scoreboard(play, dart.position, dart.position.darts - 1)
   message_area(play, () => {
     ui.label("You aimed at {dart.target.label()}.")
     landed = if dart.hit is :miss { "It missed the board." } else { "It hit {dart.hit.label()}." }
@@ -105,7 +105,7 @@ fn counting(play: Play, dart: Dart) {
 fn waiting(play: Play, score: rules.Score) {
   turn = play.opponent?.last_turn else panic("she waits only once the opponent has thrown")
   ui.column(height: :fixed(scoreboard_rows), () => {
-    large_number(score)
+    score_and_averages(play, score)
     ui.label("You're on {score}.", style: look.muted)
   })
 
@@ -125,7 +125,7 @@ fn waiting(play: Play, score: rules.Score) {
 
 fn leg_over(play: Play, last: Dart) {
   next = last.position.after(last.hit)
-  ui.column(height: :fixed(scoreboard_rows), () => large_number(next?.score else 0))
+  ui.column(height: :fixed(scoreboard_rows), () => score_and_averages(play, next?.score else 0))
   message_area(play, () => marking(last))
   ui.column(() => {
     if next is none {
@@ -142,12 +142,28 @@ fn leg_over(play: Play, last: Dart) {
 
 const scoreboard_rows = 5
 
-fn scoreboard(position: Position, darts_in_hand: Size) {
+fn scoreboard(play: Play, position: Position, darts_in_hand: Size) {
   ui.column(height: :fixed(scoreboard_rows), () => {
-    large_number(position.score)
+    score_and_averages(play, position.score)
     darts = "▲ ".repeat(darts_in_hand) + "· ".repeat(rules.darts_per_turn - darts_in_hand)
     ui.label("{darts} {darts_in_hand.with_noun("dart", "darts")} in hand")
     ui.label("The turn began on {position.turn_start}.", style: look.muted)
+  })
+}
+
+// This has room for three large digits, so that the averages beside them never move.
+const score_columns = 14
+
+fn score_and_averages(play: Play, score: Size) {
+  ui.row(() => {
+    ui.column(width: :fixed(score_columns), () => large_number(score))
+    if play.tallies() is some(tallies) {
+      ui.column(() => {
+        ui.label("3-dart average", style: look.muted)
+        ui.label("You      {look.average_text(tallies.hers).pad_start(5)}")
+        ui.label("Opponent {look.average_text(tallies.opponents).pad_start(5)}")
+      })
+    }
   })
 }
 

@@ -33,6 +33,11 @@ pub fn show(edit shown: Review) {
   title = look.marked_title(heading, rows.map(row => row.position()))
   ui.panel(title, height: :fill, padding: (1, 0), () => {
     ui.label(summary(rows), style: look.accent)
+    if shown.tallies is some(tallies) {
+      (hers, opponents) = (look.average_text(tallies.hers), look.average_text(tallies.opponents))
+      ui.label("Three-dart averages: you {hers}, opponent {opponents}")
+    }
+
     columns =
       Column.all.map(column => ui.TableColumn { title: column.title, width: :fixed(column.width) })
     selected = ui.table_list("darts", columns, rows.size, selected, (row, column) => {

@@ -4,7 +4,7 @@ import ./board { Bed }
 import ./entry { Count }
 import ./geometry { Point }
 import ./rules { Position, Score }
-import ./scoring { Turn }
+import ./scoring { Tally, Turn }
 
 pub data Answer { count: Count, is_right: Bool }
 
@@ -233,6 +233,15 @@ pub fn Round.counted_turn(self) -> Turn? {
     hits: @darts.last_items(thrown).map(dart => dart.hit),
     outcome: rules.outcome(last.position.score, last.hit),
   }
+}
+
+// Her points and darts in a match. This too leaves out a dart that she has yet to count.
+pub fn Round.tally(self) -> Tally {
+  require @kind is :match_play
+
+  last = @darts.last() else return Tally {}
+  left = last.position.after(last.hit)?.score else 0
+  Tally { points: @starts[0].turn_start - left, darts: @darts.size }
 }
 
 // The dart that was thrown last for the current starting score, counted or not.

@@ -1103,40 +1103,100 @@ fn turn_line(screen: Str) -> Text? {
   })
 }
 
-test "a line keeps up with her turn, and stays through the opponent's" {
+// The line for her turn, her average and the opponent's, as in "T20: 60 | 180.0 | -".
+fn figures(screen: Str) -> Text {
+  lines = side_lines(screen)
+  title = lines.find_where(line => line.ends_with("3-dart average")) else return "no averages"
+  (_, hers) = lines[title + 1].cut_text("You ")
+  (_, its) = lines[title + 2].cut_text("Opponent ")
+  "{turn_line(screen) else "no line"} | {hers else "missing"} | {its else "missing"}"
+}
+
+test "a line keeps up with her turn, and the averages with the match" {
   var trainer = Trainer.match_from(501)
-  expect turn_line(trainer.press("")) is none
-  expect turn_line(trainer.count(:treble(20), "441")) == "T20: 60"
-  expect turn_line(trainer.count(:single(20), "421")) == "T20 20: 80"
+  expect figures(trainer.press("")) == "no line | - | -"
+  expect figures(trainer.count(:treble(20), "441")) == "T20: 60 | 180.0 | -"
+  expect figures(trainer.count(:single(20), "421")) == "T20 20: 80 | 120.0 | -"
   trainer.make_opponent_hit([:single(20), :single(1), :single(5)])
   screen = trainer.count(:single(1), "420")
-  expect turn_line(screen) == "T20 20 1: 81" and screen.contains("It hit 20 1 5: 26.")
-  expect turn_line(trainer.press("\r")) is none
+  expect figures(screen) == "T20 20 1: 81 | 81.0 | 26.0" and screen.contains("It hit 20 1 5: 26.")
+  expect figures(trainer.press("\r")) == "no line | 81.0 | 26.0"
 
-  expect turn_line(trainer.count(:single(18), "402")) == "18: 18"
-  expect turn_line(trainer.count(:miss, "402")) == "18 Miss: 18"
-  expect turn_line(trainer.press("{escape}m")) is none
+  expect figures(trainer.count(:single(18), "402")) == "18: 18 | 74.3 | 26.0"
+  expect figures(trainer.count(:miss, "402")) == "18 Miss: 18 | 59.4 | 26.0"
+  review = trainer.press(escape)
+  expect review.contains("Review: Unfinished") and review.contains("you 59.4, opponent 26.0 ")
+
+  // The opponent throws first in every other match, and sooner or later it hits these.
+  for _ in 0..200 {
+    opening = trainer.press("m")
+    if opening.contains("It hit T20 20 20: 100.") {
+      expect figures(opening) == "no line | - | 100.0"
+      return
+    }
+
+    if opening.contains("Target?") { expect figures(opening) == "no line | - | -" }
+    _ = trainer.press(escape)
+  }
+
+  panic("the opponent never hit those")
 }
 
 test "her figures come from where the dart landed, whatever she typed" {
   var trainer = Trainer.match_from(501)
   trainer.hit(:treble(19), aimed_at: each(board.Bed.treble(19), board.Bed.bull))
   screen = trainer.press(each("454\r", "b\r", "0\r"))
-  expect screen.contains("Not ") and turn_line(screen) == "T19: 57"
+  expect screen.contains("Not ") and figures(screen) == "T19: 57 | 171.0 | -"
 }
 
 test "a turn that busts scores nothing" {
   var trainer = Trainer.match_from(101)
-  expect turn_line(trainer.score([:single(20), :single(20), :single(1)])) == "20 20 1: 41"
+  screen = trainer.score([:single(20), :single(20), :single(1)])
+  expect figures(screen).starts_with("20 20 1: 41 | 41.0 |")
   _ = trainer.press("\r")
-  expect turn_line(trainer.count(:single(20), "40")) == "20: 20"
-  expect turn_line(trainer.count(:treble(20), "b")) == "20 T20: bust"
+  expect figures(trainer.count(:single(20), "40")).starts_with("20: 20 | 45.8 |")
+  expect figures(trainer.count(:treble(20), "b")).starts_with("20 T20: bust | 24.6 |")
+}
+
+test "the opponent's average follows its busts and its checkout" {
+  var trainer = Trainer.match_from(101)
+
+  // No seed makes its first 69 with T20 5 4, since it aims at T19, across the board from T20.
+  turns: List<(List<board.Bed>, Text, Text)> = [
+    ([:treble(19), :treble(4), :miss], "T19 T4 Miss: 69", "69.0"),
+    ([:single(16), :single(8), :single(13)], "16 8 13: bust", "34.5"),
+    ([:double(16)], "D16: 32", "43.3"),
+  ]
+  for (hits, shown, average) in turns {
+    _ = trainer.press("\r")
+    trainer.make_opponent_hit(hits)
+    screen = trainer.score(three_misses)
+    expect screen.contains("It hit {shown}.")
+    expect figures(screen) == "Miss Miss Miss: 0 | 0.0 | {average}"
+  }
+
+  review = trainer.press(escape)
+  expect review.contains("Review: Lost") and review.contains("you 0.0, opponent 43.3 ")
 }
 
 test "her winning turn stays on the screen" {
   var trainer = Trainer.match_from(101)
   screen = trainer.score([:treble(20), :single(1), :double(20)])
-  expect turn_line(screen) == "T20 1 D20: 101" and screen.contains("You win.")
+  expect figures(screen) == "T20 1 D20: 101 | 101.0 | -" and screen.contains("You win.")
+  review = trainer.press("\r")
+  expect review.contains("Review: Won") and review.contains("you 101.0, opponent - ")
+}
+
+test "a dart that she leaves uncounted is in the review's average" {
+  (hit, average) = each(
+    (board.Bed.single(20), "81.0"),
+    (board.Bed.double(20), "101.0"),
+    (board.Bed.treble(20), "0.0"),
+  )
+  var trainer = Trainer.match_from(101)
+  _ = trainer.score([:treble(20), :single(1)])
+  trainer.hit(hit)
+  expect trainer.press(escape).contains("you {average}, opponent - ")
 }
 
 test "a dart joins her figures only once she has counted it" {
@@ -1148,8 +1208,7 @@ test "a dart joins her figures only once she has counted it" {
   // On 40, these leave a score, check out and bust.
   trainer.hit(each(board.Bed.single(20), board.Bed.double(20), board.Bed.treble(20)))
   for keys in ["", "x\r", trainer.right_count().trim()] {
-    screen = trainer.press(keys)
-    expect turn_line(screen) == turn_line(before)
+    expect figures(trainer.press(keys)) == figures(before)
   }
 }
 
@@ -1160,7 +1219,10 @@ test "practice and drills have none of a match's figures" {
   var screens =
     [trainer.press("")] + List.filled_by(position.darts, _ => trainer.score([:single(1)]))
   screens.push(trainer.press(escape))
-  for screen in screens { expect turn_line(screen) is none }
+  for screen in screens {
+    expect turn_line(screen) is none
+    expect not screen.replace("turns on average", "").contains("average")
+  }
 }
 
 // The score after this dart, by the spec's words, or none for a bust.
@@ -1189,6 +1251,13 @@ fn plain_turn_text(start: Int, hits: [board.Bed]) -> Text {
   "{beds}: {start - score}"
 }
 
+// An average by long division, for a player who has come down from `start` to `score`.
+fn plain_average(start: Int, score: Int, darts: Int) -> Text {
+  hundredths = 300 * (start - score) / darts
+  tenths = hundredths / 10 + if hundredths % 10 >= 5 { 1 } else { 0 }
+  (F64(tenths) / 10.0).to_fixed(1)
+}
+
 test "whole matches agree with a plain scoreboard" {
   set_time_limit(120s)
   (accuracy, opponent_accuracy, match_from) = each((10, 9, 501), (6, 8, 101), (3, 3, 101))
@@ -1199,13 +1268,14 @@ test "whole matches agree with a plain scoreboard" {
   for number in 0..6 {
     var screen = trainer.press("m"), is_her_turn = number % 2 == 0
     var hers: Int = match_from, its: Int = match_from, thrown = List<Position>()
+    var her_average: Text = "-", its_average: Text = "-", its_darts = 0
     while hers > 0 and its > 0 {
       if is_her_turn {
         its_start = rules.new_turn(its)
         is_pressed = its_coach.finish_chance(its_start, its_coach.route(its_start)[0]) >= 0.4
         expect trainer.position() == rules.new_turn(hers, is_pressed)
-        expect turn_line(screen) is none
-        var hits = List<board.Bed>()
+        expect figures(screen) == "no line | {her_average} | {its_average}"
+        var hits = List<board.Bed>(), score = hers
         while trainer.round().phase is :aiming(position) {
           expect screen.contains("Opponent on {its} ") or screen.contains("Opponent on {its}\n")
           expect screen.contains("Under pressure") == is_pressed
@@ -1222,7 +1292,9 @@ test "whole matches agree with a plain scoreboard" {
           }
 
           screen = trainer.press(if is_miscount { "999\r" } else { trainer.right_count() })
-          expect turn_line(screen) == plain_turn_text(hers, hits)
+          score = counted_down(score, trainer.dart().hit) else hers
+          her_average = plain_average(match_from, score, thrown.size)
+          expect figures(screen).starts_with("{plain_turn_text(hers, hits)} | {her_average} |")
         }
 
         hers = after_turn(hers, hits)
@@ -1231,6 +1303,9 @@ test "whole matches agree with a plain scoreboard" {
         expect screen.contains("The opponent was on {its}.")
         expect screen.contains("It hit {plain_turn_text(its, turn.hits)}.")
         its = after_turn(its, turn.hits)
+        its_darts += turn.hits.size
+        its_average = plain_average(match_from, its, its_darts)
+        expect figures(screen).ends_with("| {her_average} | {its_average}")
         if its > 0 { screen = trainer.press("\r") }
       }
 
@@ -1241,6 +1316,7 @@ test "whole matches agree with a plain scoreboard" {
     expect screen.contains("You win.") == (hers == 0)
     expect screen.contains("The opponent wins.") == (its == 0)
     expect trainer.press("\r").contains(if hers == 0 { "Review: Won" } else { "Review: Lost" })
+    expect trainer.press("").contains("you {her_average}, opponent {its_average} ")
     :review(shown) = trainer.app.screen else panic("there's no review")
     expect shown.rows.map(row => row.position()) == thrown
     for drill in trainer.app.drills.queue {
@@ -1297,9 +1373,28 @@ test "the longest lines of a match and its review fit 80 by 24" {
   for keys in ["?b\r-999\r", escape] { expect not trainer.press(keys).contains("…") }
 }
 
+test "a match's figures fit 80 by 24, with a hint and a refusal under pressure" {
+  var trainer = Trainer.facing(170, 32)
+  trainer.hit(:treble(20))
+  screen = trainer.press("-999\r?x\r")
+  expect figures(screen) == "T20: 60 | 180.0 | -" and not screen.contains("…")
+  for text in [
+    "Under pressure", "Not -999.", "= 110.", "no such bed", "Try T20 Bull.", "end match",
+  ] {
+    expect screen.contains(text)
+  }
+}
+
+test "each account of a bust fits below the line for her turn" {
+  var trainer = Trainer.in_match(rules.new_turn(each(179, 180, 181)), 301)
+  screen = trainer.score([:treble(20), :treble(20), :treble(20)])
+  expect turn_line(screen) == "T20 T20 T20: bust" and not screen.contains("…")
+  expect screen.contains("back to 1")
+}
+
 test "the prompt and the hint fit a small terminal" {
   var trainer = Trainer.new()
   trainer.session.resize((40, 14))
-  screen = trainer.press("\r?")
+  screen = trainer.press(each("\r?", "m?"))
   expect screen.contains("Target?") and screen.contains("Try ")
 }

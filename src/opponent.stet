@@ -43,6 +43,11 @@ pub spec fn has_taken_one_turn(before: Opponent, after: Opponent) -> Bool {
 pub fn Opponent.take_turn(edit self, edit rng: Rng) {
   claim has_taken_one_turn(old self, self)
 
+  // Its tally gains that turn's darts, and what they took off its score.
+  claim @last_turn is some(turn)
+    and @tally.darts == old @tally.darts + turn.hits.size
+    and @tally.points + (@score else 0) == old @tally.points + turn.start
+
   start = @score else panic("a checkout ends the match")
   var position = rules.new_turn(start), hits = List<Bed>()
   loop {

@@ -96,6 +96,10 @@ pub fn Round.throw(edit self, target: Bed, landing: Point, now: MonotonicTime) {
     and thrown.aim_time == now - old @asked_at
     and @asked_at == now
 
+  // Her figures don't change before she has counted it, so they can't give the answer away.
+  claim if @kind is :match_play { @tally() == old @tally() }
+  claim @counted_turn() == old @counted_turn()
+
   :aiming(position) = @phase else panic("no target was asked for")
   dart = Dart {
     leg: @leg,
@@ -238,6 +242,15 @@ pub fn Round.counted_turn(self) -> Turn? {
 // Her points and darts in a match. This too leaves out a dart that she has yet to count.
 pub fn Round.tally(self) -> Tally {
   require @kind is :match_play
+
+  // It has every dart, and all that has come off her real score, whatever she typed. A bust gives
+  // back all of its turn.
+  claim result.darts == @darts.size
+  claim @starts[0].turn_start - result.points == match @darts.last() {
+    some(dart) if rules.is_bust(dart.position.score, dart.hit) => dart.position.turn_start
+    some(dart) => dart.position.score - board.worth(dart.hit)
+    none => @starts[0].turn_start
+  }
 
   last = @darts.last() else return Tally {}
   left = last.position.after(last.hit)?.score else 0

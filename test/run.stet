@@ -34,8 +34,10 @@ const steps = [
   ("m", "Opponent on 501"),
   ("?", "Try "),
   ("t20\r999\rt20\r999\rt20\r999\r", "The opponent was on 501."),
+  ("", "3-dart average"),
   (" ", "Target?"),
   ("\x1b", "Review: Unfinished"),
+  ("", "Three-dart averages: you "),
   ("m", "The opponent was on 501."),
   ("\x1b", "Scores to drill"),
 ]

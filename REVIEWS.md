@@ -23,3 +23,22 @@ Each of these follows README.md and NOTES.md, and I saw each in the built progra
 - 1,500 saved drills with both players at accuracy 1, where a 501 match starts in 0.6 s.
 - A progress.json that's empty, cut short, another program's or a link out of the folder, and a second copy by way of a link. Each is refused. A folder that's removed during play gives "Not saved". A file that's replaced during play is overwritten at the next save. An open hesitation is saved after SIGHUP, SIGINT, SIGQUIT or a closed terminal.
 - What the favorite adds to the average turns above 170, which the tests leave out. For whole turns from every score up to 501, at every accuracy with D16, D19 and the bull, it's under 0.10.
+
+## 2027-01-08, at b948b09
+A second look, where the first didn't go. I found no new bug. The code hasn't changed, so the Backspace bug and the four questions above are still open.
+
+### For the owner to decide
+I saw both in the built program.
+1. **A beginner is sometimes advised a target because it's likelier to bust.** At accuracy 1 with D16, she has the last dart on 9 in a turn from 32. The advice is "T1, leaving 6", and the usual 1, leaving 8, is costly at "+0.20 turns", so it doesn't count toward ending a drill. T1 busts 48% of the time, against 38%, and a bust puts her back on 32. In a turn from 120, the advice is 1. Likewise on 5, the 1 gets "+0.42 turns" against T1. The like happens on 11, 17 and 19, and less often up to accuracy 5. The figures are right, and T1 doesn't bust when it's hit, which is all that README.md promises. But NOTES.md says that the advice never busts on purpose, and the review doesn't say why T1 is better.
+2. **The clock runs while the program is suspended.** At a target, press Ctrl-Z, wait six seconds, type `fg` and answer at once. The review shows "6.6s!", and the score joins her drills.
+
+### What I tried
+- The review's figures, against a separate model that integrates the scatter over the board. On 2,000 positions up to 501, at every accuracy and seven favorites, the average turns agreed within 0.05, and the strays and pressure chances within a percentage point. By that model, no ordinary advice was more than 0.06 turns from the best.
+- The advice on every score up to 240, at every accuracy and favorite, searched for odd routes. Scores up to 60 were also tried with other starts of the turn, which is how I found the first question.
+- 120 runs of practice and drills, with hints, miscounts, Tab and pressure, each starting from the last one's folder. A separate list, given the review's verdicts, agreed on the rows for 1,213 darts, the drills in each round, and the saved drills and their order.
+- The picture of 496 darts at 80 by 24. Each has its X and a lit bed, or none for a miss, and those in a numbered bed are in the right sector.
+- Answers just inside and outside the time limit, and how long keys take at accuracies 1, 4, 7 and 10, which was 0.05 s or less.
+- Closing the terminal, or `kill`, while the program is suspended with an unsaved miscount. The drill is saved.
+- A review of 600 darts, and 1,200 random inputs among resizes from 0 by 0 to 200 by 60, with no crash. Below 80 by 24 the hint or the prompt may be cut off. So is the menu's list past about 100 drills, with a "…".
+- Odd folder names, and no terminal. A hand-edited progress.json with CRLF or a byte-order mark loads. One with an unknown field, a value out of range or its contents twice is refused, and left alone.
+- The keypad's Enter works. Delete, Left and Ctrl-U do nothing at a prompt, so `1`, Ctrl-U, `2` shows 12.

@@ -249,6 +249,18 @@ test "under pressure, the advice goes for this turn" {
   expect coach.route(pressed(50, 2)) == [:single(10), :double(20)]
 }
 
+test "the advice is a finish whenever there's one, and passing it up for better is only as good" {
+  coach = Coach.new(7, :double(16))
+  expect coach.says(50, 1) == "Bull" and coach.says(70, 2) == "D19 D16"
+
+  beginners = Coach.new(1, :double(16))
+  expect beginners.says(6, 1) == "D3" and beginners.judge(at(6, 1), :single(2)) is :as_good
+
+  experts = Coach.new(8, :double(16))
+  expect experts.route(pressed(75, 2)) == [:treble(13), :double(18)]
+  expect experts.judge(pressed(75, 2), :bull) is :as_good
+}
+
 // The pressure advice as the ticket words it, from the odds alone. It's filled in from one dart up.
 type PressureModel { odds: Planner, favorite: Bed, advice: Map<(Int, Int), ModelRoute> = Map() }
 data ModelRoute { targets: List<Bed>, chance: F64 }

@@ -666,6 +666,36 @@ test "a sound target is still good if it strays into a bust, or passes up a fini
   expect trainer.darts_owed() == [1]
 }
 
+test "on a low score, the hint is a single" {
+  (accuracy, turn_start, score, hint) = each(
+    (1, 32, 5, "Try 1, leaving 4."),
+    (1, 40, 17, "Try 1, leaving 16."),
+    (1, 80, 41, "Try 9, leaving 32."),
+    (1, 32, 9, "Try 5, leaving 4."),
+    (10, 100, 57, "Try 17, leaving 40."),
+  )
+  var trainer = Trainer.drilling(Position { turn_start, score, darts: 1 }, Preferences { accuracy })
+  expect trainer.press("?").contains(hint)
+}
+
+// The average turns on the line of the review's details that begins with this word.
+fn turns_shown(screen: Str, title: Str) -> F64 {
+  line = panel_lines(screen).first_where(line => line.starts_with(title)) else panic("no such line")
+  (_, turns) = line.trim_suffix(" turns on average").cut_last(' ')
+  turns?.to_float() else panic("it gives no turns")
+}
+
+test "on a low score, the single is as advised, and a treble that saves turns is as good" {
+  (keys, verdict) = each(("1\r", "as advised"), ("t1\r", "as good"))
+  last_dart = Position { turn_start: 32, score: 5, darts: 1 }
+  var trainer = Trainer.drilling(last_dart, Preferences { accuracy: 1 })
+  _ = trainer.press(keys)
+  screen = trainer.press("{trainer.right_count()}\r")
+  expect screen.contains(verdict) and screen.contains("1/1 good targets")
+  expect trainer.darts_owed() == [1]
+  expect (turns_shown(screen, "Yours") < turns_shown(screen, "Advised")) == (verdict == "as good")
+}
+
 const scroll_bar = "┃"
 
 // The words of each line inside the review's two panels, with one space between them.

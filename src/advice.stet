@@ -67,6 +67,15 @@ pub spec fn is_finish(score: Int, route: [Bed]) -> Bool {
   left >= 2 and is_finish(left, route[1..])
 }
 
+// Whether no dart of the route is one that a coach wouldn't teach, if each is hit in turn.
+pub spec fn is_teachable_route(position: Position, route: [Bed]) -> Bool {
+  first = route.first() else return true
+  planner.is_teachable(position, first) and match position.later_in_turn(first) {
+    some(next) => is_teachable_route(next, route[1..])
+    none => route.size == 1
+  }
+}
+
 // `can_finish` is a list of scores, and this shows that it leaves out none that has a finish.
 pub proof fn no_finish_is_overlooked(score: rules.Score, darts: rules.Darts, route: [Bed]) {
   require route.size <= darts and is_finish(score, route)
@@ -82,6 +91,7 @@ pub fn Coach.route(self, position: Position) -> Route {
   claim result.size <= position.darts
   claim if rules.can_finish(position.score, position.darts) { is_finish(position.score, result) }
   claim planner.is_sensible(position, result[0])
+  claim is_teachable_route(position, result)
   claim if position.is_pressure_dart() {
     @is_near_likeliest(position, result[0])
   } else {
@@ -155,6 +165,7 @@ fn Coach.pressure_chance(self, position: Position, target: Bed) -> F64 {
 pub fn Coach.route_through(self, position: Position, target: Bed) -> Route {
   claim result.size <= position.darts and result[0] == target
   claim if position.keeps_finish(target) { is_finish(position.score, result) }
+  claim if planner.is_teachable(position, target) { is_teachable_route(position, result) }
 
   var route: List<Bed> = [target]
   if position.later_in_turn(target) is some(next) { route += @route(next) }

@@ -42,7 +42,10 @@ pub fn Planner.covers(self, turn_start: Score) -> Bool { turn_start - 2 < @plans
 // The targets that the plan chooses among. A bust on purpose sometimes saves a little, but it's
 // left out, because it would teach a beginner to give up on scores that she should set up.
 pub fn candidates(position: Position) -> List<Bed> {
-  claim every target in result { is_sensible(position, target) }
+  claim every target in result {
+    is_sensible(position, target) and is_teachable(position, target)
+  }
+
   claim every target in board.targets {
     if position.keeps_finish(target) { result.has(target) }
   }
@@ -57,6 +60,14 @@ pub fn candidates(position: Position) -> List<Bed> {
 pub spec fn is_sensible(position: Position, target: Bed) -> Bool {
   not rules.is_bust(position.score, target)
     and (position.keeps_finish(target) or not rules.can_finish(position.score, position.darts))
+}
+
+// On 60 or less, that's a numbered single or the checkout, except for a pressure dart.
+pub spec fn is_teachable(position: Position, target: Bed) -> Bool {
+  position.score > 60
+    or position.is_pressure_dart()
+    or target is :single(_)
+    or (board.counts_double(target) and board.worth(target) == position.score)
 }
 
 // Where a dart at this target may land, with the likeliest bed first.

@@ -28,6 +28,16 @@ pub type Row = thrown(Finding) | no_throw(NoThrow)
 
 const strays_shown = 2
 
+// Whether a coach would teach the advised route, and each way on from a stray.
+spec fn is_teachable_advice(position: Position, advised: Choice, strays: [Stray]) -> Bool {
+  advice.is_teachable_route(position, advised.route) and every shown in strays {
+    if shown.replan is some(route) {
+      position.later_in_turn(shown.chance.hit) is some(next)
+        and advice.is_teachable_route(next, route)
+    }
+  }
+}
+
 pub fn examine(dart: Dart, coach: Coach, time_limit: Duration) -> Finding {
   claim identical(result.dart, dart)
   claim identical(result.verdict, coach.judge(dart.position, dart.target))
@@ -45,6 +55,8 @@ pub fn examine(dart: Dart, coach: Coach, time_limit: Duration) -> Finding {
   claim if rules.can_finish(dart.position.score, dart.position.darts) {
     advice.is_finish(dart.position.score, result.advised.route)
   }
+
+  claim is_teachable_advice(dart.position, result.advised, result.strays)
 
   position = dart.position
   advised = coach.route(position)[0]
@@ -67,6 +79,8 @@ pub fn advise(question: OpenQuestion, coach: Coach) -> NoThrow {
   claim if rules.can_finish(question.position.score, question.position.darts) {
     advice.is_finish(question.position.score, result.advised.route)
   }
+
+  claim is_teachable_advice(question.position, result.advised, result.strays)
 
   position = question.position
   advised = coach.route(position)[0]

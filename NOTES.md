@@ -19,6 +19,7 @@ None.
 13. A pressure dart's advised target has at least 95% of the chance of any target that keeps a finish.
 14. Totals and averages come from where the darts really landed, whatever I typed.
 15. The opponent's darts never count in my figures, nor mine in its.
+16. On 60 or less, I'm never advised anything but a numbered single or the checkout, except for a pressure dart.
 
 ## Other rules
 - The bull (50) is a double. The outer bull (25) isn't.
@@ -31,9 +32,10 @@ None.
 - At an empty prompt, Enter and Space only clear a refusal. Between scores, and after the opponent's turn, either moves on.
 - A dart is aimed at the middle of its bed, and for a single, of the larger part. Darts never bounce out.
 - Except for a pressure dart, targets within 0.06 turns of the best are equally good, and among those the advice is the best that leads to the favorite double, if any does. A choice that costs at most that much more than the advice is "as good", unless it would bust.
-- The advice never busts on purpose, and goes for the finish whenever the darts in hand allow one. Within that, it takes the fewest turns on average at her accuracy, except for a pressure dart.
+- The advised target never busts when it's hit, and goes for the finish whenever the darts in hand allow one. Within that and rule 16, it takes the fewest turns on average at her accuracy, except for a pressure dart.
+- Rule 16 goes for every dart of a route, for what to do after a stray, and for the opponent. She may still aim anywhere, and is judged by her turns, so a treble that saves turns is "as good".
 - A choice that passes up a finish is judged by its turns, since players do set up a better double. For a pressure dart, it's judged by its chance.
-- "Turns on average" and the verdicts in turns suppose the best targets after this dart, whatever her favorite would cost on them.
+- "Turns on average" and the verdicts in turns suppose the best targets that keep to rule 16 after this dart, whatever her favorite would cost on them.
 - A hint counts as a hesitation, and a miscount is drilled too. Leaving a question by Tab, Esc or quitting is a hesitation if its time had run out or she had asked for a hint, and otherwise isn't.
 - The review opens on the first row that isn't a quick, well chosen and rightly counted dart. A round or a match with no rows ends at the menu.
 - A match is one leg, from 101, 301 or 501. She throws first in a run's first match, and then they alternate, whether or not a match was finished. Tab does nothing in it.

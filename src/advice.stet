@@ -128,6 +128,8 @@ fn Coach.quickest_targets(self, position: Position) -> List<Bed> {
 }
 
 fn Coach.likeliest_targets(self, position: Position) -> List<Bed> {
+  require position.is_pressure_dart()
+
   claim every target in result {
     planner.is_sensible(position, target) and @is_near_likeliest(position, target)
   }

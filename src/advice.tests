@@ -65,16 +65,23 @@ test "following the advice checks out whenever that's possible, and never busts"
   }
 }
 
-// The advice never busts on purpose or passes up a finish, and may choose any other target.
+// The ordinary advice never busts when it's hit or passes up a finish, and on 60 or less it's a
+// numbered single or the checkout. It may choose any other target.
 fn allowed_targets(position: Position) -> List<Bed> {
-  finishing = board.targets.filter(bed => {
+  beds = board.targets.filter(bed => match bed {
+    :single(_) => true
+    :double(_) | :bull if bed.points() == position.score => true
+    else => position.score > 60
+  })
+
+  finishing = beds.filter(bed => {
     rest = position.score - bed.points()
     (rest == 0 and bed is :double(_) | :bull)
       or (rest >= 2 and position.darts > 1 and rules.can_finish(rest, position.darts - 1))
   })
 
   if not finishing.is_empty() { return finishing }
-  board.targets.filter(bed => position.score - bed.points() >= 2)
+  beds.filter(bed => position.score - bed.points() >= 2)
 }
 
 fn Coach.ends_on_favorite(self, position: Position, route: Route) -> Bool {
@@ -207,11 +214,12 @@ fn Follower.turns(self, score: Int) -> F64 { @turns_from.get(score) else panic("
 test "following the advice has the chance that's shown, and takes under 0.11 turns more" {
   set_time_limit(120s)
 
-  // The first two cost the most turns of all 210 pairs, and the third changes a chance the most.
+  // The first two cost the most turns of all 210 pairs, and the third changes a chance a lot.
   (accuracy, favorite) = each(
     (1, Bed.bull),
-    (4, Bed.double(19)),
+    (1, Bed.double(19)),
     (8, Bed.double(18)),
+    (4, Bed.double(19)),
     (7, Bed.double(16)),
     (10, Bed.bull),
   )

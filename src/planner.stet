@@ -1,7 +1,8 @@
 // Works out how many turns each position is from a checkout, on average, at one accuracy.
 //
-// The plan goes for the finish whenever the darts in hand allow one. Among the targets that do, it
-// picks the one that needs the fewest turns, counting every bed that the dart may stray into.
+// The plan goes for the finish whenever the darts in hand allow one, and sets a low score up only
+// with singles. Within that, it picks the target that needs the fewest turns, counting every bed
+// that the dart may stray into.
 import ./board { Bed }
 import ./rules { Position, Score }
 import ./throwing { Accuracy, Chance }
@@ -39,22 +40,33 @@ pub fn Planner.new(accuracy: Accuracy, highest: Score = rules.highest_finish) ->
 
 pub fn Planner.covers(self, turn_start: Score) -> Bool { turn_start - 2 < @plans.size }
 
+// The claims spell the number out, so that they check it.
+const highest_low_score = 60
+
 // The targets that the plan chooses among. A bust on purpose sometimes saves a little, but it's
-// left out, because it would teach a beginner to give up on scores that she should set up.
+// left out, because it would teach a beginner to give up on scores that she should set up. For the
+// same reason, a low score is set up only with singles, though a treble's strays may bust her back
+// to a better one.
 pub fn candidates(position: Position) -> List<Bed> {
   claim every target in result {
     is_sensible(position, target) and is_teachable(position, target)
   }
 
   claim every target in board.targets {
-    if position.keeps_finish(target) { result.has(target) }
+    if position.keeps_finish(target) and is_teachable(position, target) { result.has(target) }
   }
 
+  allowed = board.targets.filter(target => is_allowed(position, target))
   if rules.can_finish(position.score, position.darts) {
-    board.targets.filter(target => position.keeps_finish(target))
+    allowed.filter(target => position.keeps_finish(target))
   } else {
-    board.targets.filter(target => rules.outcome(position.score, target) is :leaves(_))
+    allowed.filter(target => rules.outcome(position.score, target) is :leaves(_))
   }
+}
+
+fn is_allowed(position: Position, target: Bed) -> Bool {
+  if position.score > highest_low_score or position.is_pressure_dart() { return true }
+  target is :single(_) or rules.outcome(position.score, target) is :checked_out
 }
 
 pub spec fn is_sensible(position: Position, target: Bed) -> Bool {

@@ -672,6 +672,7 @@ test "on a low score, the hint is a single" {
     (1, 40, 17, "Try 1, leaving 16."),
     (1, 80, 41, "Try 9, leaving 32."),
     (1, 32, 9, "Try 5, leaving 4."),
+    (1, 80, 9, "Try 1, leaving 8."),
     (10, 100, 57, "Try 17, leaving 40."),
   )
   var trainer = Trainer.drilling(Position { turn_start, score, darts: 1 }, Preferences { accuracy })

@@ -978,6 +978,41 @@ test "she throws first in her first match, and the opponent in the next" {
   expect trainer.press("m").contains("Target?") and trainer.opponent().last_turn is none
 }
 
+test "a target that she types during the opponent's turn throws no dart" {
+  var trainer = Trainer.in_match(rules.new_turn(301), 301)
+  shown = trainer.score(three_misses)
+  expect shown.contains("The opponent was on 301.") and trainer.press("t 20") == shown
+  resumed = trainer.press("\r")
+  expect resumed.contains("Target? _") and shows_position(resumed, rules.new_turn(301))
+  expect trainer.press("t 20\r").contains("You aimed at T20.")
+
+  _ = trainer.press(trainer.right_count())
+  expect trainer.score([:miss, :miss]).contains("The opponent was on ")
+  expect trainer.press(" ").contains("Target? _")
+}
+
+// Plays the first drill of a round of two to its end.
+fn Trainer.between_drills() -> Trainer {
+  var trainer = Trainer.new(), drills = Drills.new()
+  for score in [32, 40] { drills.restart(rules.new_turn(score)) }
+  trainer.app = App.new(Progress { drills }, 1)
+  _ = trainer.press("d")
+  expect trainer.score(three_misses).contains("That ends the turn.")
+  trainer
+}
+
+test "a target that she types between scores throws no dart, unless she has moved on first" {
+  (keys, aimed_at) = each<(Text, board.Bed?)>(
+    ("d 16\r", none),
+    ("double 16 \r", none),
+    (" d16\r", board.Bed.double(16)),
+  )
+  var trainer = Trainer.between_drills()
+  screen = trainer.press(keys)
+  expect screen.contains("Drill 2 of 2") and trainer.round().latest_dart()?.target == aimed_at
+  expect screen.contains("Target? _") == (aimed_at is none)
+}
+
 test "Tab does nothing in a match" {
   var trainer = Trainer.in_match(rules.new_turn(40), 100)
   for keys in ["?d2", "\x7f\x7f1\r3"] {

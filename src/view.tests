@@ -1013,6 +1013,72 @@ test "a target that she types between scores throws no dart, unless she has move
   expect screen.contains("Target? _") == (aimed_at is none)
 }
 
+// The screens that wait for her to move on, and that a target's prompt follows.
+type Pause = between_scores | between_drills | after_her_turn | before_her_first_turn
+
+fn Trainer.paused(pause: Pause) -> Trainer {
+  var trainer = Trainer.new()
+  match pause {
+    :between_scores => {
+      _ = trainer.press("p")
+      _ = trainer.play_leg()
+    }
+    :between_drills => trainer = Trainer.between_drills()
+    :after_her_turn => _ = trainer.press("m{"20\r999 ".repeat(3)}")
+    :before_her_first_turn => _ = trainer.press("m{escape}m")
+  }
+
+  expect trainer.press("").contains("Press Enter when you're ready.")
+  trainer
+}
+
+// Goes on from the same state, with the same luck.
+fn Trainer.twin(self) -> Trainer { Trainer { app: @app, session: ui.Session.new((80, 24)) } }
+
+test "no target that she begins at a pause is thrown, wherever she puts a space in it" {
+  set_time_limit(120s)
+  paused = Trainer.paused(each(Pause.all))
+  labels = board.targets.map(target => target.label().lower_ascii())
+  for keys in labels + ["S7", "16D", "db", "double16"] {
+    for at in 1..=keys.size {
+      var trainer = paused.twin()
+      screen = trainer.press("{keys[..at]} {keys[at..]}\r")
+      expect (keys, at, screen.contains("Target? _")) == (keys, at, true)
+      expect trainer.round().darts.size == paused.round().darts.size
+    }
+  }
+}
+
+test "at a pause, Space moves on until she types a letter or a digit, and Enter starts afresh" {
+  set_time_limit(120s)
+  var paused = Trainer.paused(each(Pause.all)), moved_on = paused.twin()
+  (shown, fresh) = (paused.press(""), moved_on.press("\r"))
+  letters_and_digits = ["t", "D", "x", "é", "0", "7"]
+  choices = letters_and_digits[..] + ["", "-", "?", "\x7f", up]
+  for first in choices {
+    for second in choices {
+      var trainer = paused.twin()
+      keys = first + second
+      has_begun = letters_and_digits.has(first) or letters_and_digits.has(second)
+      expect (keys, trainer.press("{keys} ")) == (keys, if has_begun { shown } else { fresh })
+      if has_begun {
+        _ = wait(1m)
+        expect trainer.press(" ") == shown and trainer.press("\r") == fresh
+      }
+
+      _ = wait(2s)
+      _ = trainer.press("19\r")
+      expect trainer.dart().target == :single(19) and trainer.dart().aim_time.seconds() == 2
+    }
+  }
+}
+
+test "Tab still moves on between scores, and drops what she has typed" {
+  var trainer = Trainer.between_drills()
+  screen = trainer.press("d1\t")
+  expect screen.contains("Drill 2 of 2") and screen.contains("Target? _")
+}
+
 test "Tab does nothing in a match" {
   var trainer = Trainer.in_match(rules.new_turn(40), 100)
   for keys in ["?d2", "\x7f\x7f1\r3"] {

@@ -20,6 +20,7 @@ None.
 14. Totals and averages come from where the darts really landed, whatever I typed.
 15. The opponent's darts never count in my figures, nor mine in its.
 16. On 60 or less, I'm never advised anything but a numbered single or the checkout, except for a pressure dart.
+17. Between scores, or while the opponent's turn is shown, a target that I begin to type never has just its tail end thrown.
 
 ## Other rules
 - The bull (50) is a double. The outer bull (25) isn't.
@@ -29,7 +30,8 @@ None.
 - A wrong count is corrected on the screen, and isn't asked again.
 - A target may also be written as `s7`, `16d`, `50`, `bull`, `db` or `sb`. A count is `b`, `bust`, or a number of up to three digits.
 - Anything else is refused whole, and costs no dart and no miscount, but the clock keeps running. It doesn't run between scores, or while the opponent's turn is shown.
-- At an empty prompt, Enter and Space only clear a refusal. Between scores, and after the opponent's turn, either moves on.
+- At an empty prompt, Enter and Space only clear a refusal. Between scores, and after the opponent's turn, either moves on, but Space no longer does once she has typed a letter or a digit there, in any alphabet. Backspace doesn't undo that. The screen that ends a round or a match is like the others.
+- Enter drops all that she typed on such a screen, and so does Tab between scores. The next prompt is empty, and its clock starts then.
 - A dart is aimed at the middle of its bed, and for a single, of the larger part. Darts never bounce out.
 - Except for a pressure dart, targets within 0.06 turns of the best are equally good, and among those the advice is the best that leads to the favorite double, if any does. A choice that costs at most that much more than the advice is "as good", unless it would bust.
 - The advised target never busts when it's hit, and goes for the finish whenever the darts in hand allow one. Within that and rule 16, it takes the fewest turns on average at her accuracy, except for a pressure dart.

@@ -1,5 +1,6 @@
 // The state of the interface, and what the trainee can do to it.
 import random { Rng }
+import unicode
 import ./advice { Coach }
 import ./board
 import ./drills { Drills }
@@ -148,14 +149,14 @@ pub fn App.confirm(edit self) {
   @follow_round()
 }
 
-// Space confirms too, but never refuses, or the keys after it would be read as the whole answer.
+// Space confirms too, but never refuses or drops what she has begun, or the keys after it would be
+// read as the whole answer.
 pub fn App.press_space(edit self) {
-  if edit @screen is :play(play)
-      and play.round.question() is some(question)
-      and play.entry.is_unfinished(question) {
-    play.entry.type_space(question)
-  } else {
-    @confirm()
+  :play(play) = edit @screen else return
+  match play.round.question() {
+    some(question) if play.entry.is_unfinished(question) => play.entry.type_space(question)
+    none if not play.entry.is_empty() => {}
+    else => @confirm()
   }
 }
 
@@ -219,9 +220,13 @@ fn review_screen(take rows: List<Row>, match_result: MatchResult?, tallies: Tall
   :review(Review { rows, selected: first_lesson else 0, match_result, tallies })
 }
 
+// Where nothing is asked, a letter or a digit may begin a target that's too early. It's kept,
+// unseen, until she moves on, so that Space can tell.
 pub fn Play.type_key(edit self, key: Char) {
   @is_entry_refused = false
-  if @round.question() is not none { @entry.type_key(key) }
+  if @round.question() is not none or unicode.is_letter(key) or unicode.is_digit(key) {
+    @entry.type_key(key)
+  }
 }
 
 pub fn Play.erase_key(edit self) {

@@ -964,8 +964,9 @@ test "she throws first in her first match, and the opponent in the next" {
   expect shown.contains("Right.") and shown.contains("421 - 1 = 420.")
 
   _ = wait(10s)
-  expect trainer.press("t20?\t\x7f") == shown
-  resumed = trainer.press(each("\r", " "))
+  (ignored, moving_on) = each(("t20?\t\x7f", "\r"), ("?\t\x7f", " "))
+  expect trainer.press(ignored) == shown
+  resumed = trainer.press(moving_on)
   expect resumed.contains("Opponent on {rest}") and shows_position(resumed, rules.new_turn(420))
   expect resumed.contains("Target? _") and not resumed.contains("Try")
 

@@ -15,6 +15,7 @@ import ./geometry
 import ./throwing
 
 const escape = "\x1b"
+const ctrl_h = "\x08"
 const up = "\x1b[A"
 const down = "\x1b[B"
 const right = "\x1b[C"
@@ -116,6 +117,16 @@ test "she types a target, and then what remains" {
   corrected = trainer.press("999\r")
   expect corrected.contains("Not 999.") and corrected.contains("= {rest}.")
   expect trainer.position().score == rest and trainer.position().darts == 2
+}
+
+test "Ctrl-H erases at both prompts" {
+  var trainer = Trainer.at(rules.new_turn(28), :practice, Coach.new(10, :double(16)), 1)
+  aimed = trainer.press("1{ctrl_h}20\r")
+  expect aimed.contains("You aimed at 20.") and aimed.contains("It hit 20.")
+  expect trainer.press("9{ctrl_h}8\r").contains("Right.")
+  expect trainer.press("b").contains("Target? Bull_")
+  emptied = trainer.press(ctrl_h)
+  expect emptied.contains("Target? _") and trainer.press(ctrl_h) == emptied
 }
 
 test "a bed that isn't on the board costs no dart" {

@@ -1505,6 +1505,27 @@ test "any keys work on a screen of any size" {
   expect not trainer.app.drills.queue.is_empty()
 }
 
+test "both kinds of Backspace do the same, on every screen and whatever she has typed" {
+  set_time_limit(120s)
+  seed = each(1..=3)
+  var usual = Trainer.new(seed), other = Trainer.new(seed), rng = random.new(seed)
+  var erased_at = Set<entry.Question>()
+  choices = inputs[..] + ["b", "t", "double ", " ", "-", "é"]
+  for _ in 0..200 {
+    keys = choices[rng.below(choices.size)]
+    before = usual.cells_after(keys)
+    _ = other.press(keys)
+    if rng.below(2) == 0 { continue }
+    after = usual.cells_after("\x7f")
+    expect other.cells_after(ctrl_h) == after
+    if after != before {
+      erased_at.add(usual.round().question() else panic("it isn't a prompt"))
+    }
+  }
+
+  expect erased_at.size == 2
+}
+
 test "the longest lines of a match and its review fit 80 by 24" {
   var trainer = Trainer.in_match(pressed(170, 110, 2), 100)
   trainer.hit(:single(1), aimed_at: board.Bed.bull)

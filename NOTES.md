@@ -21,6 +21,7 @@ None.
 15. The opponent's darts never count in my figures, nor mine in its.
 16. On 60 or less, I'm never advised anything but a numbered single or the checkout, except for a pressure dart.
 17. Between scores, or while the opponent's turn is shown, a target that I begin to type never has just its tail end thrown.
+18. Both kinds of Backspace do the same, whether the key sends 0x7f or Ctrl-H.
 
 ## Other rules
 - The bull (50) is a double. The outer bull (25) isn't.

@@ -59,7 +59,8 @@ pub fn handle_keys(edit app: App) {
   if ui.is_pressed(:enter, help: "confirm") { app.confirm() }
   if ui.is_pressed(:char(' ')) { app.press_space() }
   if edit app.screen is :play(play) {
-    if ui.is_pressed(:backspace) { play.erase_key() }
+    // Some terminals send Backspace as Ctrl-H.
+    if ui.is_pressed(:backspace) or ui.is_pressed(:char('h'), mods: :ctrl) { play.erase_key() }
     if ui.is_pressed(:char('?'), help: "hint") { play.round.ask_for_hint() }
     ui.on_event(event => {
       :key(:char(key), :plain) = event else return false

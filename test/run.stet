@@ -22,7 +22,7 @@ const steps = [
   ("\x1b[B\x1b[B\x1b[C\x1b[C", "121 to 170"),
   ("\r", "Target?"),
   ("?", "Try "),
-  ("t 20\r", "You aimed at T20."),
+  ("t 1\x0820\r", "You aimed at T20."),
   ("", "What remains?"),
   ("999\r", "Not 999."),
   ("\x1b", "0/1 right counts, 1 hesitation"),
@@ -39,6 +39,7 @@ const steps = [
   ("\x1b", "Review: Unfinished"),
   ("", "Three-dart averages: you "),
   ("m", "The opponent was on 501."),
+  ("t 20\r", "Target? _"),
   ("\x1b", "Scores to drill"),
 ]
 

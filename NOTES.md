@@ -31,18 +31,20 @@ None.
 - A wrong count is corrected on the screen, and isn't asked again.
 - A target may also be written as `s7`, `16d`, `50`, `bull`, `db` or `sb`. A count is `b`, `bust`, or a number of up to three digits.
 - Anything else is refused whole, and costs no dart and no miscount, but the clock keeps running. It doesn't run between scores, or while the opponent's turn is shown.
+- The clock runs on while the program is suspended, since she has seen the question.
 - At an empty prompt, Enter and Space only clear a refusal. Between scores, and after the opponent's turn, either moves on, but Space no longer does once she has typed a letter or a digit there, in any alphabet. Backspace doesn't undo that. The screen that ends a round or a match is like the others.
 - Enter drops all that she typed on such a screen, and so does Tab between scores. The next prompt is empty, and its clock starts then.
 - A dart is aimed at the middle of its bed, and for a single, of the larger part. Darts never bounce out.
 - Except for a pressure dart, targets within 0.06 turns of the best are equally good, and among those the advice is the best that leads to the favorite double, if any does. A choice that costs at most that much more than the advice is "as good", unless it would bust.
-- The advised target never busts when it's hit, and goes for the finish whenever the darts in hand allow one. Within that and rule 16, it takes the fewest turns on average at her accuracy, except for a pressure dart.
+- The advised target never busts when it's hit. The advice is a finish whenever the darts in hand allow one, under pressure too. Within that and rule 16, it takes the fewest turns on average at her accuracy, except for a pressure dart.
 - Rule 16 goes for every dart of a route, for what to do after a stray, and for the opponent. She may still aim anywhere, and is judged by her turns, so a treble that saves turns is "as good".
-- A choice that passes up a finish is judged by its turns, since players do set up a better double. For a pressure dart, it's judged by its chance.
+- A choice that passes up a finish is judged by its turns, since players do set up a better double. For a pressure dart, it's judged by its chance. One that does better than the advice is only "as good".
 - "Turns on average" and the verdicts in turns suppose the best targets that keep to rule 16 after this dart, whatever her favorite would cost on them.
 - A hint counts as a hesitation, and a miscount is drilled too. Leaving a question by Tab, Esc or quitting is a hesitation if its time had run out or she had asked for a hint, and otherwise isn't.
-- The review opens on the first row that isn't a quick, well chosen and rightly counted dart. A round or a match with no rows ends at the menu.
+- The review opens on the first row that isn't a quick, well chosen and rightly counted dart. A round or a match with no rows ends at the menu, even if she has lost the match.
+- In the review, `d` starts a drill at once, whatever she meant to type after it.
 - A match is one leg, from 101, 301 or 501. She throws first in a run's first match, and then they alternate, whether or not a match was finished. Tab does nothing in it.
-- Esc once a match is decided gives "Won" or "Lost", even before she has counted her winning dart.
+- Esc once a match is decided gives "Won" or "Lost", if it has any rows, even before she has counted her winning dart.
 - In a match, a line has the beds that she has hit in her turn and their total, as in "T20 20: 80" or "20 T20: bust". There's none before a turn's first dart, and it stays through the opponent's turn or her win. The opponent's beds get their total in the same way.
 - A match and its review show both three-dart averages: the points taken off in this match, times three, divided by the darts thrown. A miss is a dart. A turn that busts takes off nothing, and only the darts thrown in it count.
 - An average has one decimal, with a half rounded up, and is "-" before that player's first dart. Each match starts afresh, and none of this is saved. Practice and drills have no line for the turn and no averages.

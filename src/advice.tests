@@ -1,9 +1,7 @@
-fn at(score: rules.Score, darts: rules.Darts) -> Position {
-  Position { turn_start: if darts == 3 { score } else { min(score + 20, 170) }, score, darts }
-}
+import ./helpers { on, pressed }
 
 fn Coach.says(self, score: rules.Score, darts: rules.Darts) -> Text {
-  @route(at(score, darts)).map(bed => bed.label()).join(" ")
+  @route(on(score, darts)).map(bed => bed.label()).join(" ")
 }
 
 // These are the routes of the usual printed charts.
@@ -32,19 +30,19 @@ test "routes lead to the favorite double unless that costs too much" {
 
 test "a choice is costly only if it's clearly worse than the advice" {
   coach = Coach.new(9, :double(20))
-  expect coach.judge(at(52, 3), :single(12)) is :advised
-  expect coach.judge(at(52, 3), :single(20)) is :as_good
+  expect coach.judge(on(52, 3), :single(12)) is :advised
+  expect coach.judge(on(52, 3), :single(20)) is :as_good
 
   // D1 leaves 50, which is hardly nearer a finish.
-  expect coach.judge(at(52, 3), :double(1)) is :costly(extra) and 0.2 < extra < 0.3
+  expect coach.judge(on(52, 3), :double(1)) is :costly(extra) and 0.2 < extra < 0.3
 }
 
 test "a target that would bust is called that, whatever it costs in turns" {
   coach = Coach.new(9, :double(20))
 
   // T20 throws the turn away whenever it's hit, which is about one time in three.
-  expect 0.3 < coach.turns(at(52, 3), :treble(20)) - coach.turns(at(52, 3), :single(12)) < 0.4
-  expect coach.judge(at(52, 3), :treble(20)) is :would_bust
+  expect 0.3 < coach.turns(on(52, 3), :treble(20)) - coach.turns(on(52, 3), :single(12)) < 0.4
+  expect coach.judge(on(52, 3), :treble(20)) is :would_bust
 
   // Going back to 32 beats being left on 2.
   last_dart = Position { turn_start: 32, score: 3, darts: 1 }
@@ -56,8 +54,8 @@ test "following the advice checks out whenever that's possible, and never busts"
   coach = Coach.new(each(1, 5, 10), each(Bed.double(16), :bull))
   for score in 2..=170 {
     for darts in 1..=3 {
-      route = coach.route(at(score, darts))
-      left = score_after(at(score, darts), route)
+      route = coach.route(on(score, darts))
+      left = score_after(on(score, darts), route)
       expect (left is none) == rules.can_finish(score, darts)
       expect (left else 0) == score - route.sum(bed => Int(bed.points()))
       expect route.size == darts or (left is none and route.size < darts)
@@ -115,7 +113,7 @@ test "advice is the best target, or the best that's as good and leads to the fav
   for favorite in board.targets.filter(bed => bed.is_double()) {
     coach.set_favorite(favorite)
     for score in 2..=170 {
-      for darts in 1..=3 { coach.check_route(at(score, darts)) }
+      for darts in 1..=3 { coach.check_route(on(score, darts)) }
     }
   }
 }
@@ -155,7 +153,7 @@ test "a choice is as good up to 0.06 turns more than the advice, and costly beyo
   var extras = List<F64>()
   for score in 2..=170 {
     for darts in 1..=3 {
-      position = at(score, darts)
+      position = on(score, darts)
       advised = coach.route(position)[0]
       for target in board.targets {
         extra = coach.turns(position, target) - coach.turns(position, advised)
@@ -238,23 +236,19 @@ test "following the advice has the chance that's shown, and takes under 0.11 tur
   }
 }
 
-fn pressed(score: rules.Score, darts: rules.Darts) -> Position {
-  Position { ..at(score, darts), is_under_pressure: true }
-}
-
 test "under pressure, the advice goes for this turn" {
   var coach = Coach.new(7, :double(16))
   expect coach.says(70, 2) == "D19 D16"
-  expect coach.route(pressed(70, 2)) == [:treble(20), :double(5)]
-  expect coach.route(pressed(62, 2)) == [:treble(12), :double(13)]
-  expect coach.route(pressed(90, 3)) == [:treble(20), :double(15)]
-  expect coach.route(pressed(50, 1)) == [:bull]
-  expect coach.route(pressed(75, 2))[0] != :bull
-  expect coach.route(pressed(99, 2)) == [:treble(19), :single(10)]
+  expect coach.route(pressed(on(70, 2))) == [:treble(20), :double(5)]
+  expect coach.route(pressed(on(62, 2))) == [:treble(12), :double(13)]
+  expect coach.route(pressed(on(90, 3))) == [:treble(20), :double(15)]
+  expect coach.route(pressed(on(50, 1))) == [:bull]
+  expect coach.route(pressed(on(75, 2)))[0] != :bull
+  expect coach.route(pressed(on(99, 2))) == [:treble(19), :single(10)]
 
-  expect coach.route(pressed(50, 2)) == [:single(18), :double(16)]
+  expect coach.route(pressed(on(50, 2))) == [:single(18), :double(16)]
   coach.set_favorite(:double(20))
-  expect coach.route(pressed(50, 2)) == [:single(10), :double(20)]
+  expect coach.route(pressed(on(50, 2))) == [:single(10), :double(20)]
 }
 
 test "the advice is a finish whenever there's one, and passing it up for better is only as good" {
@@ -262,14 +256,14 @@ test "the advice is a finish whenever there's one, and passing it up for better 
   expect coach.says(50, 1) == "Bull" and coach.says(70, 2) == "D19 D16"
 
   beginners = Coach.new(1, :double(16))
-  expect beginners.says(6, 1) == "D3" and beginners.judge(at(6, 1), :single(2)) is :as_good
+  expect beginners.says(6, 1) == "D3" and beginners.judge(on(6, 1), :single(2)) is :as_good
 
   experts = Coach.new(8, :double(16))
-  expect experts.route(pressed(75, 2)) == [:treble(13), :double(18)]
-  expect experts.judge(pressed(75, 2), :bull) is :as_good
+  expect experts.route(pressed(on(75, 2))) == [:treble(13), :double(18)]
+  expect experts.judge(pressed(on(75, 2)), :bull) is :as_good
 }
 
-// The pressure advice as the ticket words it, from the odds alone. It's filled in from one dart up.
+// The pressure advice as README.md words it, from the odds alone. It's filled in from one dart up.
 type PressureModel { odds: Planner, favorite: Bed, advice: Map<(Int, Int), ModelRoute> = Map() }
 data ModelRoute { targets: List<Bed>, chance: F64 }
 
@@ -318,7 +312,7 @@ test "the pressure advice and its chance are the model's, at every accuracy and 
   for favorite in board.targets.filter(bed => bed.is_double()) {
     coach.set_favorite(favorite)
     for (score, darts), expected in PressureModel.new(coach.planner, favorite).advice {
-      position = pressed(score, darts)
+      position = pressed(on(score, darts))
       expect coach.route(position) == expected.targets
       expect (coach.finish_chance(position, expected.targets[0]) - expected.chance).abs() < 1e-12
     }
@@ -330,7 +324,7 @@ test "pressure changes no advice on a score that the darts in hand can't finish"
   for score in 2..=170 {
     for darts in 1..=3 {
       if rules.can_finish(score, darts) { continue }
-      expect coach.route(pressed(score, darts)) == coach.route(at(score, darts))
+      expect coach.route(pressed(on(score, darts))) == coach.route(on(score, darts))
     }
   }
 }
@@ -344,7 +338,7 @@ test "a pressure dart is as good down to 95% of the advice's chance, and less li
   for (score, darts), advised in model.advice {
     for target in board.targets {
       chance = model.chance(score, darts, target)
-      verdict = coach.judge(pressed(score, darts), target)
+      verdict = coach.judge(pressed(on(score, darts)), target)
       if score - target.points() < 2 and model.after(score, darts, target) is none {
         expect verdict is :would_bust
         continue

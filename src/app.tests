@@ -1,4 +1,4 @@
-import ./helpers { play_dart }
+import ./helpers { examined_dart }
 
 const no_finish = [159, 162, 163, 165, 166, 168, 169]
 
@@ -29,9 +29,7 @@ test "a drill round has the ten that have waited longest, in a random order" {
   coach = Coach.new(9, :double(16))
   var stumbles = Drills.new()
   for position in waiting {
-    var played = Round.new(:practice, [position], Clock.monotonic())
-    play_dart(edit played, :single(20), :miss, :remains(999))
-    stumbles.record(review.examine(played.darts[0], coach, 5s))
+    stumbles.record(examined_dart(coach, position, count_error: 1))
   }
 
   var app = App.new(Progress { drills: stumbles }, 1)

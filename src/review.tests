@@ -1,18 +1,9 @@
 import random
 import ./geometry
-import ./helpers { middle_of, wait }
-import ./round { Round }
-
-fn dart_on_61(target: Bed, aim_time: Duration, count_time: Duration) -> Dart {
-  var played =
-    Round.new(:drill, [Position { turn_start: 81, score: 61, darts: 2 }], Clock.monotonic())
-  played.throw(target, middle_of(:single(10)), wait(aim_time))
-  played.answer(:remains(51), wait(count_time))
-  played.darts[0]
-}
+import ./helpers { examined_dart, on, pressed }
 
 test "her route is set beside the advised one, with the way on from a stray" {
-  finding = examine(dart_on_61(:treble(15), 1s, 1s), Coach.new(9, :double(16)), 5s)
+  finding = examined_dart(Coach.new(9, :double(16)), on(61, 2), Bed.treble(15), hit: :single(10))
   expect finding.chosen.route == [:treble(15), :double(8)]
   expect finding.advised.route == [:treble(11), :double(14)]
   expect finding.advised.finish_chance > finding.chosen.finish_chance
@@ -21,16 +12,10 @@ test "her route is set beside the advised one, with the way on from a stray" {
 
 test "each question has the whole time limit" {
   coach = Coach.new(9, :double(16))
-  expect not examine(dart_on_61(:bull, 5s, 5s), coach, 5s).has_hesitated()
-  expect examine(dart_on_61(:bull, 5001ms, 1s), coach, 5s).has_hesitated()
-  expect examine(dart_on_61(:bull, 1s, 5001ms), coach, 5s).has_hesitated()
-}
-
-fn finding_at(coach: Coach, position: Position, target: Bed) -> Finding {
-  var played = Round.new(:practice, [position], Clock.monotonic())
-  played.throw(target, middle_of(target), Clock.monotonic())
-  played.stop(Clock.monotonic())
-  examine(played.darts[0], coach, 5s)
+  for (aim_time, count_time, is_slow) in [(5s, 5s, false), (5001ms, 1s, true), (1s, 5001ms, true)] {
+    finding = examined_dart(coach, on(61, 2), aim_time: aim_time, count_time: count_time)
+    expect finding.has_hesitated() == is_slow
+  }
 }
 
 // Throws at the first target, and from then on at whatever is advised. Returns each leg's turns.
@@ -63,7 +48,7 @@ test "the review's forecasts come true when she follows the advice that she's sh
     (5, Bed.double(20), Position { turn_start: 100, score: 40, darts: 1 }),
   )
   coach = Coach.new(accuracy, favorite)
-  finding = finding_at(coach, position, :single(19))
+  finding = examined_dart(coach, position, Bed.single(19), hit: :single(19))
   for shown in [finding.advised, finding.chosen] {
     legs = throw_legs(coach, position, shown.route[0])
     finished = F64(legs.count(turns => turns == 1)) / F64(legs.size)
@@ -81,8 +66,8 @@ test "a pressure dart's chances come true when she follows the pressure advice" 
     (3, Bed.bull, rules.new_turn(32)),
     (7, Bed.double(16), Position { turn_start: 90, score: 70, darts: 2 }),
   )
-  (coach, start) = (Coach.new(accuracy, favorite), Position { ..position, is_under_pressure: true })
-  finding = finding_at(coach, start, :single(20))
+  (coach, start) = (Coach.new(accuracy, favorite), pressed(position))
+  finding = examined_dart(coach, start, Bed.single(20), hit: :single(20))
   for shown in [finding.advised, finding.chosen] {
     legs = throw_legs(coach, start, shown.route[0])
     expect (F64(legs.count(turns => turns == 1)) / F64(legs.size) - shown.finish_chance).abs()

@@ -1,7 +1,13 @@
-import ./helpers { middle_of, play_dart, wait }
+import ./helpers { middle_of, wait }
 
 fn round_of(kind: Kind, scores: [rules.Score]) -> Round {
   Round.new(kind, scores.map(score => rules.new_turn(score)), Clock.monotonic())
+}
+
+// Takes two seconds to aim, and one to count.
+fn play_dart(edit played: Round, target: Bed, hit: Bed, count: Count) {
+  played.throw(target, middle_of(hit), wait(2s))
+  played.answer(count, wait(1s))
 }
 
 fn marks(round: Round) -> List<Bool> { round.darts.filter_map(dart => dart.answer?.is_right) }

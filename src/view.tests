@@ -4,7 +4,7 @@ import ./advice { Coach }
 import ./app { Play }
 import ./drills { Drills }
 import ./entry { Entry }
-import ./helpers { middle_of, wait }
+import ./helpers { middle_of, on, owed, pressed, wait }
 import ./opponent { Opponent }
 import ./preferences { Preferences }
 import ./progress { Progress }
@@ -185,7 +185,7 @@ test "a count with a space after its sign is refused whole, and is no miscount" 
   screen = trainer.press("- 5\r")
   expect trainer.dart().answer is none
   expect screen.contains("That isn't a count.") and screen.contains("What remains? _")
-  expect trainer.press("5\r").contains("Right.") and trainer.darts_owed() == []
+  expect trainer.press("5\r").contains("Right.") and owed(trainer.app.drills) == []
 }
 
 test "a space that's kept is shown and erased like any other character" {
@@ -624,8 +624,6 @@ fn Trainer.drilling(position: Position, preferences: Preferences) -> Trainer {
   trainer
 }
 
-fn Trainer.darts_owed(self) -> List<Int> { @app.drills.queue.map(drill => Int(drill.repeats_left)) }
-
 test "a drill far from a finish has its hint, though a round of practice came before it" {
   var trainer = Trainer.new(), drills = Drills.new()
   drills.restart(Position { turn_start: 497, score: 437, darts: 2 })
@@ -639,7 +637,7 @@ test "aiming at a bust isn't a good target, and doesn't count toward ending the 
   var trainer = Trainer.drilling(last_dart, Preferences { accuracy: 2 })
   _ = trainer.press("t20\r")
   screen = trainer.press("{trainer.right_count()}\r")
-  expect trainer.darts_owed() == [2]
+  expect owed(trainer.app.drills) == [2]
   expect screen.contains("would bust") and screen.contains("0/1 good targets")
 }
 
@@ -649,7 +647,7 @@ test "a target that leaves one, or zero without a double, would bust and starts 
     var trainer = Trainer.at(rules.new_turn(score), :practice, coach, 1)
     _ = trainer.press(keys)
     expect trainer.press("{trainer.right_count()}{escape}").contains("would bust")
-    expect trainer.darts_owed() == []
+    expect owed(trainer.app.drills) == []
   }
 }
 
@@ -661,7 +659,7 @@ test "a lucky checkout counts, though its target would bust" {
   expect screen.contains("1 checkout, 0/1 good targets") and screen.contains("would bust")
   expect screen.lines()
     .any(line => line.contains("D20, a bust") and line.contains("turns on average"))
-  expect trainer.darts_owed() == [2]
+  expect owed(trainer.app.drills) == [2]
 }
 
 test "a sound target is still good if it strays into a bust, or passes up a finish" {
@@ -674,7 +672,7 @@ test "a sound target is still good if it strays into a bust, or passes up a fini
   trainer.hit(hit, aimed_at: target)
   screen = trainer.press("{keys}\r")
   expect screen.contains(verdict) and screen.contains("1/1 good targets")
-  expect trainer.darts_owed() == [1]
+  expect owed(trainer.app.drills) == [1]
 }
 
 test "on a low score, the hint is a single" {
@@ -704,7 +702,7 @@ test "on a low score, the single is as advised, and a treble that saves turns is
   _ = trainer.press(keys)
   screen = trainer.press("{trainer.right_count()}\r")
   expect screen.contains(verdict) and screen.contains("1/1 good targets")
-  expect trainer.darts_owed() == [1]
+  expect owed(trainer.app.drills) == [1]
   expect (turns_shown(screen, "Yours") < turns_shown(screen, "Advised")) == (verdict == "as good")
 }
 
@@ -726,7 +724,7 @@ test "a score that stumps her until she skips it has a row in the review" {
   lines = panel_lines(screen)
   expect lines[0] == "0 checkouts, 0/0 good targets, 0/0 right counts, 1 hesitation"
   expect lines.filter(line => line.contains("▲")) == ["81 ▲▲▲ 3.0s! Bull 15 D8 no throw"]
-  expect trainer.darts_owed() == [2]
+  expect owed(trainer.app.drills) == [2]
   expect trainer.press("d?").contains("Try Bull 15 D8.")
 }
 
@@ -754,28 +752,20 @@ test "a score with no throw has the advice and the figures that a dart there has
   expect panel_lines(stumped.press("?{escape}"))[3..] == with_dart[4..7]
 }
 
-fn pressed(turn_start: rules.Score, score: rules.Score, darts: rules.Darts) -> Position {
-  Position { turn_start, score, darts, is_under_pressure: true }
-}
-
 test "a pressure dart is judged by its chance of finishing in this turn" {
   coach = Coach.new(7, :double(16))
+  last_on_50 = Position { turn_start: 90, score: 50, darts: 1 }
   for (position, keys, row, good) in [
-    (pressed(90, 70, 2), "t20", "70* ▲▲ T20 0.0s T20 D5 as advised ", 1),
-    (pressed(90, 70, 2), "d19", "70* ▲▲ D19 0.0s T20 D5 6% vs 13% ", 0),
-    (pressed(90, 70, 2), "20", "70* ▲▲ 20 0.0s T20 D5 12% vs 13% ", 0),
-    (pressed(90, 50, 1), "18", "50* ▲ 18 0.0s Bull 0% vs 13% ", 0),
-    (pressed(90, 50, 1), "t20", "50* ▲ T20 0.0s Bull would bust ", 0),
-    (pressed(70, 50, 2), "10", "50* ▲▲ 10 0.0s 18 D16 as good ", 1),
-    (pressed(95, 75, 2), "b", "75* ▲▲ Bull 0.0s T13 D18 as good ", 1),
-    (pressed(119, 99, 2), "t19", "99 ▲▲ T19 0.0s T19 10 as advised ", 1),
-    (
-      Position { turn_start: 90, score: 70, darts: 2 },
-      "d19",
-      "70 ▲▲ D19 0.0s D19 D16 as advised ",
-      1,
-    ),
-    (Position { turn_start: 90, score: 50, darts: 1 }, "18", "50 ▲ 18 0.0s Bull as good ", 1),
+    (pressed(on(70, 2)), "t20", "70* ▲▲ T20 0.0s T20 D5 as advised ", 1),
+    (pressed(on(70, 2)), "d19", "70* ▲▲ D19 0.0s T20 D5 6% vs 13% ", 0),
+    (pressed(on(70, 2)), "20", "70* ▲▲ 20 0.0s T20 D5 12% vs 13% ", 0),
+    (pressed(last_on_50), "18", "50* ▲ 18 0.0s Bull 0% vs 13% ", 0),
+    (pressed(last_on_50), "t20", "50* ▲ T20 0.0s Bull would bust ", 0),
+    (pressed(on(50, 2)), "10", "50* ▲▲ 10 0.0s 18 D16 as good ", 1),
+    (pressed(on(75, 2)), "b", "75* ▲▲ Bull 0.0s T13 D18 as good ", 1),
+    (pressed(on(99, 2)), "t19", "99 ▲▲ T19 0.0s T19 10 as advised ", 1),
+    (on(70, 2), "d19", "70 ▲▲ D19 0.0s D19 D16 as advised ", 1),
+    (last_on_50, "18", "50 ▲ 18 0.0s Bull as good ", 1),
   ] {
     var trainer = Trainer.at(position, :drill, coach, 1)
     screen = trainer.press("{keys}\r{escape}")
@@ -790,15 +780,15 @@ test "a pressure dart is judged by its chance of finishing in this turn" {
 }
 
 test "a costly choice is less likely where both chances would read alike" {
-  var trainer = Trainer.drilling(pressed(125, 125, 3), Preferences {})
+  var trainer = Trainer.drilling(pressed(on(125, 3)), Preferences {})
   _ = trainer.press("t20\r")
   screen = trainer.press("{trainer.right_count()}{escape}")
   expect screen.contains(" less likely ") and not screen.contains(" vs ")
-  expect screen.contains("0/1 good targets") and trainer.darts_owed() == [2]
+  expect screen.contains("0/1 good targets") and owed(trainer.app.drills) == [2]
 }
 
 test "the details of a pressure dart follow the pressure advice" {
-  var trainer = Trainer.at(pressed(90, 90, 3), :drill, Coach.new(7, :double(16)), 1)
+  var trainer = Trainer.at(pressed(on(90, 3)), :drill, Coach.new(7, :double(16)), 1)
   expect trainer.press("?").contains("Try T20 D15.")
   expect panel_lines(trainer.press("20\r{escape}"))[3..6] == [
     "Yours 20 T20 D5 13% this turn",
@@ -808,7 +798,7 @@ test "the details of a pressure dart follow the pressure advice" {
 }
 
 test "a pressure drill is played under pressure to the end of its turn" {
-  var trainer = Trainer.drilling(pressed(90, 70, 2), Preferences {})
+  var trainer = Trainer.drilling(pressed(on(70, 2)), Preferences {})
   screen = trainer.press("?")
   expect screen.contains("Drill 1 of 1  Under pressure") and screen.contains("Try T20 D5.")
   trainer.hit(:single(1), aimed_at: board.Bed.treble(20))
@@ -825,7 +815,7 @@ test "a pressure drill is played under pressure to the end of its turn" {
 test "a round that she ends at once has no review, and adds no drill" {
   var trainer = Trainer.new()
   expect trainer.press("\r").contains("Target?")
-  expect trainer.press(escape).contains("Favorite double") and trainer.darts_owed() == []
+  expect trainer.press(escape).contains("Favorite double") and owed(trainer.app.drills) == []
 }
 
 data ExpectedRow {
@@ -879,7 +869,9 @@ test "the review has each dart and each hesitation, in the order of play, and no
   var trainer = Trainer.new(seed), rng = random.new(seed)
   trainer.app.preferences = Preferences { accuracy: 7, scores: :whole, hesitation_seconds: 3 }
   for _ in 0..12 {
-    _ = trainer.press(if trainer.darts_owed().is_empty() or rng.below(2) == 0 { "p" } else { "d" })
+    _ = trainer.press(
+      if owed(trainer.app.drills).is_empty() or rng.below(2) == 0 { "p" } else { "d" }
+    )
     var rows = List<ExpectedRow>()
     while trainer.app.screen is :play(_) {
       if trainer.round().phase is :leg_over {
@@ -1096,7 +1088,7 @@ test "Tab does nothing in a match" {
   for keys in ["?d2", "\x7f\x7f1\r3"] {
     before = trainer.cells_after(keys)
     _ = wait(1m)
-    expect trainer.cells_after("\t") == before and trainer.darts_owed() == []
+    expect trainer.cells_after("\t") == before and owed(trainer.app.drills) == []
     expect not trainer.press("").contains("skip")
   }
 }
@@ -1114,7 +1106,7 @@ test "the opponent busts as she would, and wins by checking out first" {
   expect lost.contains("It hit D16: 32.") and lost.contains("The opponent wins.")
   review = trainer.press(each("\r", " ", escape))
   expect review.contains("Review: Lost") and review.contains("0 checkouts, 0/6 good targets")
-  expect trainer.darts_owed() == []
+  expect owed(trainer.app.drills) == []
 }
 
 test "she wins by checking out first, and the opponent throws no more" {
@@ -1208,7 +1200,7 @@ test "a hint under pressure starts a drill of its own, beside the ordinary one" 
     }
   }
 
-  expect trainer.darts_owed() == [2]
+  expect owed(trainer.app.drills) == [2]
   screen = trainer.press("d?")
   expect screen.contains("Drill 1 of 1  Under pressure") and screen.contains("Try T20 D5.")
 }
@@ -1304,8 +1296,6 @@ test "a turn that busts scores nothing" {
 
 test "the opponent's average follows its busts and its checkout" {
   var trainer = Trainer.match_from(101)
-
-  // No seed makes its first 69 with T20 5 4, since it aims at T19, across the board from T20.
   turns: List<(List<board.Bed>, Text, Text)> = [
     ([:treble(19), :treble(4), :miss], "T19 T4 Miss: 69", "69.0"),
     ([:single(16), :single(8), :single(13)], "16 8 13: bust", "34.5"),
@@ -1357,7 +1347,7 @@ test "a dart joins her figures only once she has counted it" {
 }
 
 test "practice and drills have none of a match's figures" {
-  position = each(pressed(125, 125, 3), pressed(90, 70, 2), rules.new_turn(125))
+  position = each(pressed(on(125, 3)), pressed(on(70, 2)), rules.new_turn(125))
   var trainer =
     Trainer.at(position, each(round.Kind.practice, round.Kind.drill), Coach.new(7, :double(16)), 1)
   var screens =
@@ -1387,7 +1377,7 @@ fn after_turn(start: Int, hits: [board.Bed]) -> Int {
   score
 }
 
-// How these darts of a turn read, by the ticket's words.
+// How these darts of a turn read, by README.md's words.
 fn plain_turn_text(start: Int, hits: [board.Bed]) -> Text {
   beds = hits.map(hit => hit.label()).join(" ")
   var score = start
@@ -1527,7 +1517,7 @@ test "both kinds of Backspace do the same, on every screen and whatever she has 
 }
 
 test "the longest lines of a match and its review fit 80 by 24" {
-  var trainer = Trainer.in_match(pressed(170, 110, 2), 100)
+  var trainer = Trainer.in_match(pressed(Position { turn_start: 170, score: 110, darts: 2 }), 100)
   trainer.hit(:single(1), aimed_at: board.Bed.bull)
   for keys in ["-999\r?x\r", "b\r-999\r", escape, escape] {
     expect not trainer.press(keys).contains("…")

@@ -1,5 +1,4 @@
 import random
-import extra/tui
 import ./advice { Coach }
 import ./app { Play }
 import ./drills { Drills }
@@ -11,84 +10,10 @@ import ./progress { Progress }
 import ./round { Dart, Round }
 import ./rules { Position }
 import ./board
-import ./geometry
-import ./throwing
-
-const escape = "\x1b"
-const ctrl_h = "\x08"
-const up = "\x1b[A"
-const down = "\x1b[B"
-const right = "\x1b[C"
-const left = "\x1b[D"
-
-// The program's screens, with no terminal.
-type Trainer { app: App, session: ui.Session }
-
-fn Trainer.new(seed: Int = 1) -> Trainer {
-  Trainer { app: App.new(Progress {}, seed), session: ui.Session.new((80, 24)) }
+import ./view_tests/reading {
+  figures, large_digits, panel_lines, shows_position, turn_line, turns_shown,
 }
-
-// Begins a round at this position. The seed alone decides how the darts scatter.
-fn Trainer.at(position: Position, kind: round.Kind, coach: Coach, seed: Int) -> Trainer {
-  var trainer = Trainer.new(seed)
-  played = Round.new(kind, [position], Clock.monotonic())
-  opponent: Opponent? = if kind is :match_play { Opponent.new(7, 40) } else { none }
-  trainer.app.screen = :play(Play { round: played, coach, entry: Entry.new(), opponent })
-  trainer
-}
-
-fn Trainer.frame_after(edit self, keys: Str) -> tui.Frame {
-  @session.send_keys(keys, uses_alt: false)
-  @session.render((edit provider) => with ui.View = edit provider { show(edit @app) })
-}
-
-// Types the keys, and returns the text on the screen.
-fn Trainer.press(edit self, keys: Str) -> Text { @frame_after(keys).text() }
-
-// Like `press`, but with each character's color and style.
-fn Trainer.cells_after(edit self, keys: Str) -> List<(Char, tui.Style)> {
-  frame = @frame_after(keys)
-  frame.runs().flat_map(row => {
-    cells = row.flat_map(run => run.text.char_list().map(char => (char, run.style)))
-    cells + List.filled(frame.columns - cells.size, (' ', tui.Style {}))
-  })
-}
-
-fn Trainer.round(self) -> Round {
-  :play(play) = @app.screen else panic("no round is being played")
-  play.round
-}
-
-fn Trainer.position(self) -> Position {
-  :aiming(position) = @round().phase else panic("no target is asked for")
-  position
-}
-
-fn Trainer.dart(self) -> Dart { @round().latest_dart() else panic("no dart was thrown") }
-
-// Returns the keys for the right count, worked out from the spec's words.
-fn Trainer.right_count(self) -> Text {
-  dart = @dart()
-  rest = dart.position.score - dart.hit.points()
-  if rest > 1 or (rest == 0 and dart.hit is :double(_) | :bull) { "{rest}\r" } else { "b\r" }
-}
-
-fn Trainer.advised_route(self) -> List<Text> {
-  :play(play) = @app.screen else panic("no round is being played")
-  play.coach.route(@position()).map(bed => bed.label())
-}
-
-fn Trainer.advised_target(self) -> Text { "{@advised_route()[0]}\r" }
-
-// Follows the advice and counts correctly until the score is over. Returns the last screen.
-fn Trainer.play_leg(edit self) -> Text {
-  while @round().phase is :aiming(_) {
-    _ = @press(@advised_target())
-    expect @press(@right_count()).contains("Right.")
-  }
-
-  @press("")
-}
+import ./view_tests/driver { Trainer, ctrl_h, down, escape, left, right, three_misses, up }
 
 test "the arrows set the accuracy and the favorite double" {
   var trainer = Trainer.new()
@@ -285,37 +210,10 @@ test "a hint follows the preferences of each new round" {
   expect not trainer.press("\r").contains("Try")
   for keys in [right, down + right] {
     hinted = trainer.press("\t\t\t\t\t{escape}{keys}\r?")
-    :play(play) = trainer.app.screen else panic("no round is being played")
-    expect play.coach.accuracy() == 8 and play.coach.favorite == trainer.app.preferences.favorite
+    coach = trainer.play().coach
+    expect coach.accuracy() == 8 and coach.favorite == trainer.app.preferences.favorite
     expect hinted.contains("Try {trainer.advised_target().trim()} ")
   }
-}
-
-fn large_digits(screen: Str) -> List<Char> { screen.char_list().filter(char => char is '━'..='╻') }
-
-// Throws a dart that hits this bed, which by default is its target.
-fn Trainer.hit(edit self, bed: board.Bed, aimed_at: board.Bed? = none) {
-  :play(play) = edit @app.screen else panic("no round is being played")
-  play.round.throw(aimed_at else bed, middle_of(bed), Clock.monotonic())
-}
-
-// The strokes of each large digit, from the top row down.
-const strokes = [
-  "┏━┓┃ ┃┗━┛", "╺┓  ┃ ╺┻╸", "╺━┓┏━┛┗━╸", "╺━┓ ━┫╺━┛", "╻ ╻┗━┫  ╹", "┏━╸┗━┓╺━┛", "┏━╸┣━┓┗━┛",
-  "╺━┓  ┃  ╹", "┏━┓┣━┫┗━┛", "┏━┓┗━┫╺━┛",
-]
-
-fn shows_position(screen: Str, position: Position) -> Bool {
-  var drawn = List<Char>()
-  for row in 0..3 {
-    for digit in "{position.score}".bytes {
-      drawn.extend(strokes[Int(digit - '0')].char_list()[3 * row..3 * row + 3])
-    }
-  }
-
-  large_digits(screen) == drawn.filter(char => char != ' ')
-    and screen.count("▲") == position.darts
-    and screen.contains("The turn began on {position.turn_start}.")
 }
 
 test "the scoreboard shows each score and the darts in hand" {
@@ -468,10 +366,9 @@ type Stumble =
 
 // The keys for a target that makes this stumble, or none if no target does at her score.
 fn Trainer.target_for(self, stumble: Stumble?) -> Text? {
-  :play(play) = @app.screen else panic("no round is being played")
   target = try match stumble {
     some(:costly_target) =>
-      board.targets.first_where(bed => play.coach.judge(@position(), bed) is :costly(_))
+      board.targets.first_where(bed => @play().coach.judge(@position(), bed) is :costly(_))
     some(:busting_target) => board.targets.first_where(bed => bed.points() > @position().score)
     else => return @advised_target()
   }
@@ -688,13 +585,6 @@ test "on a low score, the hint is a single" {
   expect trainer.press("?").contains(hint)
 }
 
-// The average turns on the line of the review's details that begins with this word.
-fn turns_shown(screen: Str, title: Str) -> F64 {
-  line = panel_lines(screen).first_where(line => line.starts_with(title)) else panic("no such line")
-  (_, turns) = line.trim_suffix(" turns on average").cut_last(' ')
-  turns?.to_float() else panic("it gives no turns")
-}
-
 test "on a low score, the single is as advised, and a treble that saves turns is as good" {
   (keys, verdict) = each(("1\r", "as advised"), ("t1\r", "as good"))
   last_dart = Position { turn_start: 32, score: 5, darts: 1 }
@@ -704,16 +594,6 @@ test "on a low score, the single is as advised, and a treble that saves turns is
   expect screen.contains(verdict) and screen.contains("1/1 good targets")
   expect owed(trainer.app.drills) == [1]
   expect (turns_shown(screen, "Yours") < turns_shown(screen, "Advised")) == (verdict == "as good")
-}
-
-const scroll_bar = "┃"
-
-// The words of each line inside the review's two panels, with one space between them.
-fn panel_lines(screen: Str) -> List<Text> {
-  screen.lines()
-    .filter(line => line.starts_with("│"))
-    .map(line => line.replace("│", " ").replace(scroll_bar, " ").words().list().join(" "))
-    .filter(line => not line.is_empty())
 }
 
 test "a score that stumps her until she skips it has a row in the review" {
@@ -905,50 +785,6 @@ fn Trainer.in_match(position: Position, opponent_score: rules.Score) -> Trainer 
   if edit trainer.app.screen is :play(play) { play.opponent = Opponent.new(7, opponent_score) }
   trainer
 }
-
-fn Trainer.opponent(self) -> Opponent {
-  :play(play) = @app.screen else panic("no round is being played")
-  play.opponent else panic("this isn't a match")
-}
-
-// Finds a seed with which the opponent's next turn is these darts, and goes on with that.
-fn Trainer.make_opponent_hit(edit self, hits: [board.Bed]) {
-  start = @opponent().score else panic("it has checked out")
-  accuracy = @app.preferences.opponent_accuracy
-  coach = Coach.new(accuracy, :double(20), start)
-
-  // Its targets are worked out once, since that takes far longer than a throw.
-  var targets = List<board.Bed>(), next: Position? = rules.new_turn(start)
-  for hit in hits {
-    from = next else panic("its turn is over before that")
-    targets.push(coach.route(from)[0])
-    next = from.later_in_turn(hit)
-  }
-
-  for seed in 0..100_000 {
-    var rng = random.new(seed)
-    if targets.map(target => geometry.bed_at(throwing.throw(target, accuracy, edit rng))) == hits {
-      screen = @app.screen
-      @app = App.new(@app.progress(), seed)
-      @app.screen = screen
-      return
-    }
-  }
-
-  panic("the opponent never hits those")
-}
-
-// Hits each bed and counts it rightly. Returns the last screen.
-fn Trainer.score(edit self, hits: [board.Bed]) -> Text {
-  for hit in hits {
-    @hit(hit)
-    _ = @press(@right_count())
-  }
-
-  @press("")
-}
-
-const three_misses: List<board.Bed> = [:miss, :miss, :miss]
 
 test "she throws first in her first match, and the opponent in the next" {
   var trainer = Trainer.new()
@@ -1211,41 +1047,6 @@ fn Trainer.match_from(score: preferences.MatchStart) -> Trainer {
   trainer.app.preferences.match_from = score
   _ = trainer.press("m")
   trainer
-}
-
-// Hits the bed and types this count. Returns the screen.
-fn Trainer.count(edit self, hit: board.Bed, count: Str) -> Text {
-  @hit(hit)
-  @press("{count}\r")
-}
-
-// The lines to the right of the board, with one space between their words.
-fn side_lines(screen: Str) -> List<Text> {
-  screen.lines().map(line => {
-    var side = ""
-    for at, char in line.char_list() {
-      if at >= 48 { side.push_char(char) }
-    }
-
-    side.words().list().join(" ")
-  })
-}
-
-// The line for her turn, which is the only one that has beds and nothing else before a colon.
-fn turn_line(screen: Str) -> Text? {
-  side_lines(screen).first_where(line => {
-    (beds, total) = line.cut(':')
-    total is not none and beds.words().all(word => board.all_beds.any(bed => bed.label() == word))
-  })
-}
-
-// The line for her turn, her average and the opponent's, as in "T20: 60 | 180.0 | -".
-fn figures(screen: Str) -> Text {
-  lines = side_lines(screen)
-  title = lines.find_where(line => line.ends_with("3-dart average")) else return "no averages"
-  (_, hers) = lines[title + 1].cut_text("You ")
-  (_, its) = lines[title + 2].cut_text("Opponent ")
-  "{turn_line(screen) else "no line"} | {hers else "missing"} | {its else "missing"}"
 }
 
 test "a line keeps up with her turn, and the averages with the match" {

@@ -1,0 +1,154 @@
+// Drives the program's screens for the tests in this folder.
+import random
+import extra/term_ui as ui
+import extra/tui
+import ../advice { Coach }
+import ../app { App, Play }
+import ../board
+import ../entry { Entry }
+import ../geometry
+import ../helpers { middle_of }
+import ../opponent { Opponent }
+import ../progress { Progress }
+import ../round { Dart, Round }
+import ../rules { Position }
+import ../throwing
+import ../view
+
+pub const escape = "\x1b"
+pub const ctrl_h = "\x08"
+pub const up = "\x1b[A"
+pub const down = "\x1b[B"
+pub const right = "\x1b[C"
+pub const left = "\x1b[D"
+
+pub const three_misses: List<board.Bed> = [:miss, :miss, :miss]
+
+// The program's screens, with no terminal.
+pub data Trainer { app: App, session: ui.Session }
+
+// Setting a scene
+
+pub fn Trainer.new(seed: Int = 1) -> Trainer {
+  Trainer { app: App.new(Progress {}, seed), session: ui.Session.new((80, 24)) }
+}
+
+// Begins a round at this position. The seed alone decides how the darts scatter.
+pub fn Trainer.at(position: Position, kind: round.Kind, coach: Coach, seed: Int) -> Trainer {
+  var trainer = Trainer.new(seed)
+  played = Round.new(kind, [position], Clock.monotonic())
+  opponent: Opponent? = if kind is :match_play { Opponent.new(7, 40) } else { none }
+  trainer.app.screen = :play(Play { round: played, coach, entry: Entry.new(), opponent })
+  trainer
+}
+
+// Pressing keys
+
+fn Trainer.frame_after(edit self, keys: Str) -> tui.Frame {
+  @session.send_keys(keys, uses_alt: false)
+  @session.render((edit provider) => with ui.View = edit provider { view.show(edit @app) })
+}
+
+// Types the keys, and returns the text on the screen.
+pub fn Trainer.press(edit self, keys: Str) -> Text { @frame_after(keys).text() }
+
+// Like `press`, but with each character's color and style.
+pub fn Trainer.cells_after(edit self, keys: Str) -> List<(Char, tui.Style)> {
+  frame = @frame_after(keys)
+  frame.runs().flat_map(row => {
+    cells = row.flat_map(run => run.text.char_list().map(char => (char, run.style)))
+    cells + List.filled(frame.columns - cells.size, (' ', tui.Style {}))
+  })
+}
+
+// Looking behind the screen
+
+pub fn Trainer.play(self) -> read Play {
+  :play(play) = @app.screen else panic("no round is being played")
+  play
+}
+
+pub fn Trainer.round(self) -> Round { @play().round }
+
+pub fn Trainer.position(self) -> Position {
+  :aiming(position) = @round().phase else panic("no target is asked for")
+  position
+}
+
+pub fn Trainer.dart(self) -> Dart { @round().latest_dart() else panic("no dart was thrown") }
+
+pub fn Trainer.opponent(self) -> Opponent { @play().opponent else panic("this isn't a match") }
+
+// Returns the keys for the right count, worked out from the spec's words.
+pub fn Trainer.right_count(self) -> Text {
+  dart = @dart()
+  rest = dart.position.score - dart.hit.points()
+  if rest > 1 or (rest == 0 and dart.hit is :double(_) | :bull) { "{rest}\r" } else { "b\r" }
+}
+
+pub fn Trainer.advised_route(self) -> List<Text> {
+  @play().coach.route(@position()).map(bed => bed.label())
+}
+
+pub fn Trainer.advised_target(self) -> Text { "{@advised_route()[0]}\r" }
+
+// Playing darts
+
+// Throws a dart that hits this bed, which by default is its target.
+pub fn Trainer.hit(edit self, bed: board.Bed, aimed_at: board.Bed? = none) {
+  :play(play) = edit @app.screen else panic("no round is being played")
+  play.round.throw(aimed_at else bed, middle_of(bed), Clock.monotonic())
+}
+
+// Hits the bed and types this count. Returns the screen.
+pub fn Trainer.count(edit self, hit: board.Bed, count: Str) -> Text {
+  @hit(hit)
+  @press("{count}\r")
+}
+
+// Hits each bed and counts it rightly. Returns the last screen.
+pub fn Trainer.score(edit self, hits: [board.Bed]) -> Text {
+  for hit in hits {
+    @hit(hit)
+    _ = @press(@right_count())
+  }
+
+  @press("")
+}
+
+// Follows the advice and counts correctly until the score is over. Returns the last screen.
+pub fn Trainer.play_leg(edit self) -> Text {
+  while @round().phase is :aiming(_) {
+    _ = @press(@advised_target())
+    expect @press(@right_count()).contains("Right.")
+  }
+
+  @press("")
+}
+
+// Finds a seed with which the opponent's next turn is these darts, and goes on with that.
+pub fn Trainer.make_opponent_hit(edit self, hits: [board.Bed]) {
+  start = @opponent().score else panic("it has checked out")
+  accuracy = @app.preferences.opponent_accuracy
+  coach = Coach.new(accuracy, :double(20), start)
+
+  // Its targets are worked out once, since that takes far longer than a throw.
+  var targets = List<board.Bed>(), next: Position? = rules.new_turn(start)
+  for hit in hits {
+    from = next else panic("its turn is over before that")
+    targets.push(coach.route(from)[0])
+    next = from.later_in_turn(hit)
+  }
+
+  for seed in 0..100_000 {
+    var rng = random.new(seed)
+    if targets.map(target => geometry.bed_at(throwing.throw(target, accuracy, edit rng))) == hits {
+      screen = @app.screen
+      @app = App.new(@app.progress(), seed)
+      @app.screen = screen
+      return
+    }
+  }
+
+  panic("the opponent never hits those")
+}

@@ -1,12 +1,8 @@
 import random
 import ./advice { Coach }
-import ./app { Play }
-import ./drills { Drills }
 import ./entry { Entry }
-import ./helpers { middle_of, on, owed, pressed, wait }
-import ./opponent { Opponent }
+import ./helpers { on, owed, pressed, wait }
 import ./preferences { Preferences }
-import ./progress { Progress }
 import ./round { Dart, Round }
 import ./rules { Position }
 import ./board
@@ -45,7 +41,7 @@ test "she types a target, and then what remains" {
 }
 
 test "Ctrl-H erases at both prompts" {
-  var trainer = Trainer.at(rules.new_turn(28), :practice, Coach.new(10, :double(16)), 1)
+  var trainer = Trainer.new(Preferences { accuracy: 10 }).at(rules.new_turn(28))
   aimed = trainer.press("1{ctrl_h}20\r")
   expect aimed.contains("You aimed at 20.") and aimed.contains("It hit 20.")
   expect trainer.press("9{ctrl_h}8\r").contains("Right.")
@@ -62,7 +58,7 @@ test "a bed that isn't on the board costs no dart" {
 
 test "a wrong count isn't marked right by leaving out some of its keys" {
   (score, keys) = each((25, "-5"), (130, "1100"), (36, "d16"), (45, "2.5"))
-  var trainer = Trainer.at(rules.new_turn(score), :practice, Coach.new(10, :double(16)), 1)
+  var trainer = Trainer.new(Preferences { accuracy: 10 }).at(rules.new_turn(score))
   trainer.hit(:single(20))
   expect not trainer.press("{keys}\r").contains("Right.")
 }
@@ -73,8 +69,7 @@ test "a dart isn't thrown at a bed other than the one that she spelled" {
     ("treble20", board.Bed.treble(20)),
     ("sb", board.Bed.outer_bull),
   )
-  var trainer = Trainer.new()
-  _ = trainer.press("\r{keys}\r")
+  var trainer = Trainer.new().after("\r{keys}\r")
   expect trainer.round().latest_dart() is none or trainer.dart().target == meant
 }
 
@@ -105,7 +100,7 @@ test "words that spell no target are refused whole, and throw nothing" {
 }
 
 test "a count with a space after its sign is refused whole, and is no miscount" {
-  var trainer = Trainer.at(rules.new_turn(25), :practice, Coach.new(10, :double(16)), 1)
+  var trainer = Trainer.new(Preferences { accuracy: 10 }).at(rules.new_turn(25))
   trainer.hit(:single(20))
   screen = trainer.press("- 5\r")
   expect trainer.dart().answer is none
@@ -125,8 +120,7 @@ test "a space that's kept is shown and erased like any other character" {
 }
 
 test "Space moves on between scores, and types nothing at an empty prompt" {
-  var trainer = Trainer.new()
-  _ = trainer.press("\r")
+  var trainer = Trainer.new().after("\r")
   _ = trainer.play_leg()
   screen = trainer.press("  ")
   expect screen.contains("Practice 2 of 5") and screen.contains("Target? _")
@@ -164,7 +158,7 @@ test "an answer is all that she typed at the prompt, wherever she puts a space" 
     is_answer = spelled(question, first) is not none
     is_gap_ignored = first == "" or (question is :target and first is "s" | "d" | "T")
     for second in words {
-      var trainer = Trainer.at(rules.new_turn(170), :practice, coach, 1)
+      var trainer = Trainer.new().at(rules.new_turn(170), coach: coach)
       if question is :count { trainer.hit(:single(20)) }
       if is_answer {
         _ = trainer.press(first + gap)
@@ -183,8 +177,7 @@ test "an answer is all that she typed at the prompt, wherever she puts a space" 
 
 test "the prompt shows every character that she types" {
   (keys_before, title) = each(("\r", "Target?"), ("\r20\r", "What remains?"))
-  var trainer = Trainer.new()
-  _ = trainer.press(keys_before)
+  var trainer = Trainer.new().after(keys_before)
   for key in List.filled_by(94, at => Char(u8(33 + at))).filter(key => key != '?') + ['é'] {
     expect trainer.press("1{key}23").contains("{title} 1{key.upper_ascii()}23_")
     expect trainer.press("\x7f".repeat(4)).contains("{title} _")
@@ -220,7 +213,7 @@ test "the scoreboard shows each score and the darts in hand" {
   coach = Coach.new(9, :double(16))
   for score in 2..=170 {
     position = Position { turn_start: 170, score, darts: 1 + score % 2 }
-    var trainer = Trainer.at(position, :practice, coach, 1)
+    var trainer = Trainer.new().at(position, coach: coach)
     expect shows_position(trainer.press(""), position)
   }
 }
@@ -233,7 +226,7 @@ test "a bust is explained, and the score goes back whatever she types" {
   )
   (keys, mark) = each(("b\r", "Right."), ("59\r", "Right."), ("20\r", "Not 20."), ("0\r", "Not 0."))
   position = Position { turn_start: 59, score: 20, darts: each(1, 2) }
-  var trainer = Trainer.at(position, :practice, Coach.new(10, :double(16)), 1)
+  var trainer = Trainer.new(Preferences { accuracy: 10 }).at(position)
   trainer.session.resize((130, 24))
   trainer.hit(hit)
   screen = trainer.press(keys)
@@ -242,8 +235,7 @@ test "a bust is explained, and the score goes back whatever she types" {
 }
 
 test "the screen doesn't give away what remains" {
-  var trainer = Trainer.new()
-  trainer.app.preferences.scores = :top
+  var trainer = Trainer.new(Preferences { scores: :top })
   for _ in 0..20 {
     before = trainer.press(if trainer.app.screen is :play(_) { "" } else { "p" })
     thrown = trainer.press("t20\r")
@@ -262,13 +254,14 @@ test "no cell or color gives away a bust, a checkout or what remains" {
   (kind, coach) = (each(round.Kind.all), Coach.new(10, :double(16)))
   var outcomes = List<rules.Outcome>()
   for seed, target in ["t20\r", "d16\r", "d20\r", "d1\r", "19\r", "25\r", "b\r"] {
-    var far = Trainer.at(Position { turn_start: 170, score: 170, darts }, kind, coach, seed)
+    var far =
+      Trainer.new(seed: seed).at(Position { turn_start: 170, score: 170, darts }, kind, coach)
     far_before = far.cells_after("")
     _ = far.press(target)
     hit = far.dart().hit
     for score in [-1, 0, 1, 2, 41].filter_map(rest => rules.Score.of(hit.points() + rest)) {
       turn_start = if darts == 3 { score } else { score + 20 }
-      var near = Trainer.at(Position { turn_start, score, darts }, kind, coach, seed)
+      var near = Trainer.new(seed: seed).at(Position { turn_start, score, darts }, kind, coach)
       before = near.cells_after("")
       expect near.press(target).contains("What remains?") and near.dart().hit == hit
       outcomes.push(rules.outcome(score, hit))
@@ -291,15 +284,13 @@ test "no cell or color gives away a bust, a checkout or what remains" {
 
 test "a hint that says what the dart would leave is gone when she counts" {
   last_dart = Position { turn_start: 72, score: 52, darts: 1 }
-  var trainer = Trainer.at(last_dart, :practice, Coach.new(9, :double(16)), 1)
+  var trainer = Trainer.new(Preferences { accuracy: 9 }).at(last_dart)
   expect trainer.press("?").contains("Try 20, leaving 32.")
   expect not trainer.press("20\r").contains("32") and trainer.right_count() == "32\r"
 }
 
 test "the review opens at a poor, slow, miscounted dart, and the arrows show the others" {
-  var trainer = Trainer.new()
-  trainer.app.preferences.scores = :top
-  _ = trainer.press("\r")
+  var trainer = Trainer.new(Preferences { scores: :top }).after("\r")
   first = trainer.position().score
   _ = trainer.press(trainer.advised_target())
   _ = trainer.press(trainer.right_count())
@@ -321,14 +312,16 @@ test "the review shows her route and its verdict beside the advised route" {
     ("d1", "D1 10 D20", "+0.2"),
     ("t20", "T20, a bust", "would bust"),
   )
-  var trainer = Trainer.at(rules.new_turn(52), :practice, Coach.new(9, :double(20)), 1)
+  var trainer =
+    Trainer.new(Preferences { accuracy: 9, favorite: :double(20) }).at(rules.new_turn(52))
   screen = trainer.press("{keys}\r{escape}").words().list().join(" ")
   expect screen.contains("12 D20 {verdict}")
   expect screen.contains("Yours {route} ") and screen.contains("Advised 12 D20 ")
 }
 
 test "the review gives the chance of the route to her favorite, and not of the best route" {
-  var trainer = Trainer.at(rules.new_turn(81), :practice, Coach.new(8, :double(18)), 1)
+  var trainer =
+    Trainer.new(Preferences { accuracy: 8, favorite: :double(18) }).at(rules.new_turn(81))
   lines = trainer.press("1\r{escape}").lines().map(line => line.words().list().join(" "))
   expect lines.any(line => line.contains("Advised T15 D18 21% this turn, "))
 }
@@ -409,8 +402,8 @@ fn Trainer.play_dart(edit self, stumble: Stumble?, skip_key: Str = "\t") {
 test "the drills agree with a plain tally through rounds of practice and drills" {
   set_time_limit(120s)
   seed = each(1..=3)
-  var trainer = Trainer.new(seed), rng = random.new(seed)
-  trainer.app.preferences = Preferences { accuracy: 9, scores: :low, hesitation_seconds: 3 }
+  chosen = Preferences { accuracy: 9, scores: :low, hesitation_seconds: 3 }
+  var trainer = Trainer.new(chosen, seed: seed), rng = random.new(seed)
 
   // How many good darts are owed, by the score and the darts in hand.
   var owed = Map<(Int, Int), Int>(), drills_ended = 0
@@ -445,8 +438,7 @@ test "the drills agree with a plain tally through rounds of practice and drills"
 }
 
 test "the clock keeps running after a bed that isn't on the board" {
-  var trainer = Trainer.new()
-  _ = trainer.press("\r")
+  var trainer = Trainer.new().after("\r")
   _ = wait(3s)
   _ = trainer.press("t21\r")
   _ = wait(3s)
@@ -455,8 +447,7 @@ test "the clock keeps running after a bed that isn't on the board" {
 }
 
 test "a score that's skipped before its dart isn't held against the next" {
-  var trainer = Trainer.new()
-  _ = trainer.press("\r?t1")
+  var trainer = Trainer.new().after("\r?t1")
   _ = wait(1m)
   expect trainer.press("\t").contains("Target? _")
   _ = trainer.play_leg()
@@ -465,8 +456,7 @@ test "a score that's skipped before its dart isn't held against the next" {
 
 test "a score that stumps her until she skips it is drilled" {
   keys_before = each("\r", "\r20\r")
-  var trainer = Trainer.new()
-  _ = trainer.press(keys_before)
+  var trainer = Trainer.new().after(keys_before)
   hard = trainer.round().starts[0]
   _ = wait(1m)
   _ = trainer.press("\t")
@@ -474,8 +464,7 @@ test "a score that stumps her until she skips it is drilled" {
 }
 
 test "the review marks a count that she gave up on slowly" {
-  var trainer = Trainer.new()
-  _ = trainer.press("\r20\r")
+  var trainer = Trainer.new().after("\r20\r")
   _ = wait(7s)
   screen = trainer.press(escape)
   expect screen.contains("0/0 right counts, 1 hesitation") and screen.contains("7.0s!")
@@ -500,7 +489,7 @@ test "a score is drilled exactly when she hesitated, however she leaves the ques
     // Tab doesn't leave a question in a match.
     for way in WayOut.all.filter(way => not (way is :skip and kind is :match_play)) {
       for (time, uses_hint) in [(4990ms, false), (5010ms, false), (1h, false), (1s, true)] {
-        var trainer = Trainer.at(position, kind, coach, 1)
+        var trainer = Trainer.new().at(position, kind, coach)
         if uses_hint { _ = trainer.press("?") }
         if question is :count { _ = trainer.press(trainer.advised_target()) }
         _ = wait(time)
@@ -512,26 +501,15 @@ test "a score is drilled exactly when she hesitated, however she leaves the ques
   }
 }
 
-// Begins a round of her only drill, which needs two good darts.
-fn Trainer.drilling(position: Position, preferences: Preferences) -> Trainer {
-  var trainer = Trainer.new(), drills = Drills.new()
-  drills.restart(position)
-  trainer.app = App.new(Progress { preferences, drills }, 1)
-  _ = trainer.press("d")
-  trainer
-}
-
 test "a drill far from a finish has its hint, though a round of practice came before it" {
-  var trainer = Trainer.new(), drills = Drills.new()
-  drills.restart(Position { turn_start: 497, score: 437, darts: 2 })
-  trainer.app = App.new(Progress { drills }, 1)
+  var trainer = Trainer.new(drills: [Position { turn_start: 497, score: 437, darts: 2 }])
   expect trainer.press("p{escape}d?").contains("Try T20 T20, leaving 317.")
   expect shows_position(trainer.press(""), trainer.position())
 }
 
 test "aiming at a bust isn't a good target, and doesn't count toward ending the drill" {
   last_dart = Position { turn_start: 26, score: 6, darts: 1 }
-  var trainer = Trainer.drilling(last_dart, Preferences { accuracy: 2 })
+  var trainer = Trainer.new(Preferences { accuracy: 2 }, drills: [last_dart]).after("d")
   _ = trainer.press("t20\r")
   screen = trainer.press("{trainer.right_count()}\r")
   expect owed(trainer.app.drills) == [2]
@@ -541,7 +519,7 @@ test "aiming at a bust isn't a good target, and doesn't count toward ending the 
 test "a target that leaves one, or zero without a double, would bust and starts no drill" {
   coach = Coach.new(each(1..=10), :double(16))
   for (score, keys) in [(17, "16\r"), (20, "20\r")] {
-    var trainer = Trainer.at(rules.new_turn(score), :practice, coach, 1)
+    var trainer = Trainer.new().at(rules.new_turn(score), coach: coach)
     _ = trainer.press(keys)
     expect trainer.press("{trainer.right_count()}{escape}").contains("would bust")
     expect owed(trainer.app.drills) == []
@@ -549,7 +527,7 @@ test "a target that leaves one, or zero without a double, would bust and starts 
 }
 
 test "a lucky checkout counts, though its target would bust" {
-  var trainer = Trainer.drilling(rules.new_turn(2), Preferences {})
+  var trainer = Trainer.new(drills: [rules.new_turn(2)]).after("d")
   trainer.hit(:double(1), aimed_at: board.Bed.double(20))
   expect trainer.press("0\r").contains("Game shot!")
   screen = trainer.press("\r")
@@ -564,8 +542,8 @@ test "a sound target is still good if it strays into a bust, or passes up a fini
     (32, 3, board.Bed.single(1), board.Bed.single(20), "b\r", "as advised"),
     (50, 50, board.Bed.single(18), board.Bed.single(18), "32\r", "as good"),
   )
-  var trainer =
-    Trainer.drilling(Position { turn_start, score, darts: 1 }, Preferences { accuracy: 5 })
+  last_dart = Position { turn_start, score, darts: 1 }
+  var trainer = Trainer.new(Preferences { accuracy: 5 }, drills: [last_dart]).after("d")
   trainer.hit(hit, aimed_at: target)
   screen = trainer.press("{keys}\r")
   expect screen.contains(verdict) and screen.contains("1/1 good targets")
@@ -581,14 +559,15 @@ test "on a low score, the hint is a single" {
     (1, 80, 9, "Try 1, leaving 8."),
     (10, 100, 57, "Try 17, leaving 40."),
   )
-  var trainer = Trainer.drilling(Position { turn_start, score, darts: 1 }, Preferences { accuracy })
+  last_dart = Position { turn_start, score, darts: 1 }
+  var trainer = Trainer.new(Preferences { accuracy }, drills: [last_dart]).after("d")
   expect trainer.press("?").contains(hint)
 }
 
 test "on a low score, the single is as advised, and a treble that saves turns is as good" {
   (keys, verdict) = each(("1\r", "as advised"), ("t1\r", "as good"))
   last_dart = Position { turn_start: 32, score: 5, darts: 1 }
-  var trainer = Trainer.drilling(last_dart, Preferences { accuracy: 1 })
+  var trainer = Trainer.new(Preferences { accuracy: 1 }, drills: [last_dart]).after("d")
   _ = trainer.press(keys)
   screen = trainer.press("{trainer.right_count()}\r")
   expect screen.contains(verdict) and screen.contains("1/1 good targets")
@@ -597,7 +576,8 @@ test "on a low score, the single is as advised, and a treble that saves turns is
 }
 
 test "a score that stumps her until she skips it has a row in the review" {
-  var trainer = Trainer.drilling(rules.new_turn(81), Preferences { hesitation_seconds: 2 })
+  var trainer =
+    Trainer.new(Preferences { hesitation_seconds: 2 }, drills: [rules.new_turn(81)]).after("d")
   _ = wait(3s)
   screen = trainer.press("\t")
   expect trainer.app.screen is :review(_)
@@ -609,11 +589,8 @@ test "a score that stumps her until she skips it has a row in the review" {
 }
 
 test "the review opens on a score that she left after a hint, and omits those left at once" {
-  var trainer = Trainer.new()
   starts = [rules.new_turn(52), rules.new_turn(60), rules.new_turn(70), rules.new_turn(80)]
-  played = Round.new(:practice, starts, Clock.monotonic())
-  trainer.app.screen =
-    :play(Play { round: played, coach: Coach.new(7, :double(16)), entry: Entry.new() })
+  var trainer = Trainer.new().playing(Round.new(:practice, starts, Clock.monotonic()))
   trainer.hit(:single(20))
   screen = trainer.press("32\r?\t\t{escape}")
   lines = panel_lines(screen)
@@ -626,8 +603,8 @@ test "the review opens on a score that she left after a hint, and omits those le
 test "a score with no throw has the advice and the figures that a dart there has" {
   (position, coach) =
     (Position { turn_start: 81, score: 81, darts: each(1, 2, 3) }, Coach.new(8, :double(18)))
-  var thrown = Trainer.at(position, :drill, coach, 1)
-  var stumped = Trainer.at(position, :drill, coach, 1)
+  var thrown = Trainer.new().at(position, :drill, coach)
+  var stumped = Trainer.new().at(position, :drill, coach)
   with_dart = panel_lines(thrown.press("1\r{escape}"))
   expect panel_lines(stumped.press("?{escape}"))[3..] == with_dart[4..7]
 }
@@ -647,7 +624,7 @@ test "a pressure dart is judged by its chance of finishing in this turn" {
     (on(70, 2), "d19", "70 ▲▲ D19 0.0s D19 D16 as advised ", 1),
     (last_on_50, "18", "50 ▲ 18 0.0s Bull as good ", 1),
   ] {
-    var trainer = Trainer.at(position, :drill, coach, 1)
+    var trainer = Trainer.new().at(position, :drill, coach)
     screen = trainer.press("{keys}\r{escape}")
     expect panel_lines(screen)[2].first_bytes(row.size) == row
     expect screen.contains("{good}/1 good targets")
@@ -660,7 +637,7 @@ test "a pressure dart is judged by its chance of finishing in this turn" {
 }
 
 test "a costly choice is less likely where both chances would read alike" {
-  var trainer = Trainer.drilling(pressed(on(125, 3)), Preferences {})
+  var trainer = Trainer.new(drills: [pressed(on(125, 3))]).after("d")
   _ = trainer.press("t20\r")
   screen = trainer.press("{trainer.right_count()}{escape}")
   expect screen.contains(" less likely ") and not screen.contains(" vs ")
@@ -668,7 +645,7 @@ test "a costly choice is less likely where both chances would read alike" {
 }
 
 test "the details of a pressure dart follow the pressure advice" {
-  var trainer = Trainer.at(pressed(on(90, 3)), :drill, Coach.new(7, :double(16)), 1)
+  var trainer = Trainer.new().at(pressed(on(90, 3)), :drill)
   expect trainer.press("?").contains("Try T20 D15.")
   expect panel_lines(trainer.press("20\r{escape}"))[3..6] == [
     "Yours 20 T20 D5 13% this turn",
@@ -678,7 +655,7 @@ test "the details of a pressure dart follow the pressure advice" {
 }
 
 test "a pressure drill is played under pressure to the end of its turn" {
-  var trainer = Trainer.drilling(pressed(on(70, 2)), Preferences {})
+  var trainer = Trainer.new(drills: [pressed(on(70, 2))]).after("d")
   screen = trainer.press("?")
   expect screen.contains("Drill 1 of 1  Under pressure") and screen.contains("Try T20 D5.")
   trainer.hit(:single(1), aimed_at: board.Bed.treble(20))
@@ -746,8 +723,8 @@ fn ExpectedRow.check_selected(self, screen: Str) {
 test "the review has each dart and each hesitation, in the order of play, and nothing else" {
   set_time_limit(120s)
   seed = each(1..=3)
-  var trainer = Trainer.new(seed), rng = random.new(seed)
-  trainer.app.preferences = Preferences { accuracy: 7, scores: :whole, hesitation_seconds: 3 }
+  chosen = Preferences { accuracy: 7, scores: :whole, hesitation_seconds: 3 }
+  var trainer = Trainer.new(chosen, seed: seed), rng = random.new(seed)
   for _ in 0..12 {
     _ = trainer.press(
       if owed(trainer.app.drills).is_empty() or rng.below(2) == 0 { "p" } else { "d" }
@@ -777,13 +754,6 @@ test "the review has each dart and each hesitation, in the order of play, and no
     for row in rows[1..] { row.check_selected(trainer.press(down)) }
     expect trainer.cells_after("") == trainer.cells_after(down)
   }
-}
-
-// Begins her turn in a match, at accuracy 7 with D16 as her favorite.
-fn Trainer.in_match(position: Position, opponent_score: rules.Score) -> Trainer {
-  var trainer = Trainer.at(position, :match_play, Coach.new(7, :double(16), position.turn_start), 1)
-  if edit trainer.app.screen is :play(play) { play.opponent = Opponent.new(7, opponent_score) }
-  trainer
 }
 
 test "she throws first in her first match, and the opponent in the next" {
@@ -819,7 +789,7 @@ test "she throws first in her first match, and the opponent in the next" {
 }
 
 test "a target that she types during the opponent's turn throws no dart" {
-  var trainer = Trainer.in_match(rules.new_turn(301), 301)
+  var trainer = Trainer.new().at(rules.new_turn(301), :match_play, opponent_score: 301)
   shown = trainer.score(three_misses)
   expect shown.contains("The opponent was on 301.") and trainer.press("t 20") == shown
   resumed = trainer.press("\r")
@@ -831,23 +801,13 @@ test "a target that she types during the opponent's turn throws no dart" {
   expect trainer.press(" ").contains("Target? _")
 }
 
-// Plays the first drill of a round of two to its end.
-fn Trainer.between_drills() -> Trainer {
-  var trainer = Trainer.new(), drills = Drills.new()
-  for score in [32, 40] { drills.restart(rules.new_turn(score)) }
-  trainer.app = App.new(Progress { drills }, 1)
-  _ = trainer.press("d")
-  expect trainer.score(three_misses).contains("That ends the turn.")
-  trainer
-}
-
 test "a target that she types between scores throws no dart, unless she has moved on first" {
   (keys, aimed_at) = each<(Text, board.Bed?)>(
     ("d 16\r", none),
     ("double 16 \r", none),
     (" d16\r", board.Bed.double(16)),
   )
-  var trainer = Trainer.between_drills()
+  var trainer = Trainer.paused(:between_drills)
   screen = trainer.press(keys)
   expect screen.contains("Drill 2 of 2") and trainer.round().latest_dart()?.target == aimed_at
   expect screen.contains("Target? _") == (aimed_at is none)
@@ -863,7 +823,10 @@ fn Trainer.paused(pause: Pause) -> Trainer {
       _ = trainer.press("p")
       _ = trainer.play_leg()
     }
-    :between_drills => trainer = Trainer.between_drills()
+    :between_drills => {
+      trainer = Trainer.new(drills: [rules.new_turn(32), rules.new_turn(40)]).after("d")
+      expect trainer.score(three_misses).contains("That ends the turn.")
+    }
     :after_her_turn => _ = trainer.press("m{"20\r999 ".repeat(3)}")
     :before_her_first_turn => _ = trainer.press("m{escape}m")
   }
@@ -914,13 +877,13 @@ test "at a pause, Space moves on until she types a letter or a digit, and Enter 
 }
 
 test "Tab still moves on between scores, and drops what she has typed" {
-  var trainer = Trainer.between_drills()
+  var trainer = Trainer.paused(:between_drills)
   screen = trainer.press("d1\t")
   expect screen.contains("Drill 2 of 2") and screen.contains("Target? _")
 }
 
 test "Tab does nothing in a match" {
-  var trainer = Trainer.in_match(rules.new_turn(40), 100)
+  var trainer = Trainer.new().at(rules.new_turn(40), :match_play, opponent_score: 100)
   for keys in ["?d2", "\x7f\x7f1\r3"] {
     before = trainer.cells_after(keys)
     _ = wait(1m)
@@ -930,7 +893,7 @@ test "Tab does nothing in a match" {
 }
 
 test "the opponent busts as she would, and wins by checking out first" {
-  var trainer = Trainer.in_match(rules.new_turn(100), 32)
+  var trainer = Trainer.new().at(rules.new_turn(100), :match_play, opponent_score: 32)
   trainer.make_opponent_hit([:single(16), :single(8), :single(13)])
   bust = trainer.score(three_misses)
   expect bust.contains("It hit 16 8 13: bust.") and bust.contains("Bust: it's back on 32.")
@@ -946,7 +909,7 @@ test "the opponent busts as she would, and wins by checking out first" {
 }
 
 test "she wins by checking out first, and the opponent throws no more" {
-  var trainer = Trainer.in_match(rules.new_turn(52), 32)
+  var trainer = Trainer.new().at(rules.new_turn(52), :match_play, opponent_score: 32)
   _ = trainer.score([:single(20)])
   trainer.hit(:double(16))
   expect not trainer.press("").contains("win")
@@ -963,26 +926,22 @@ test "she wins by checking out first, and the opponent throws no more" {
 
 test "a miscount far from a finish starts an ordinary drill" {
   position = Position { turn_start: 497, score: 437, darts: 2 }
-  var trainer = Trainer.in_match(position, 301)
+  var trainer = Trainer.new().at(position, :match_play, opponent_score: 301)
   _ = trainer.press("t20\r999\r")
-  trainer.app = App.new(trainer.app.progress(), 1)
+  trainer.restart()
   expect trainer.press("d").contains("Drill 1 of 1") and trainer.position() == position
 }
 
 test "her bust ends her turn, and the opponent throws" {
-  var trainer = Trainer.in_match(rules.new_turn(181), 301)
+  var trainer = Trainer.new().at(rules.new_turn(181), :match_play, opponent_score: 301)
   screen = trainer.score([:treble(20), :treble(20), :treble(20)])
   expect screen.contains("back to 181.") and screen.contains("The opponent was on 301.")
   expect shows_position(trainer.press("\r"), rules.new_turn(181))
 }
 
-// Like `in_match`, but the program decides whether her turn is under pressure.
-fn Trainer.facing(score: rules.Score, opponent_score: rules.Score) -> Trainer {
-  var trainer = Trainer.in_match(rules.new_turn(score), opponent_score)
-  if edit trainer.app.screen is :play(play) {
-    play.round = Round.new_match(score, Clock.monotonic())
-  }
-
+// Begins her turn in a match, and lets the program decide whether it's under pressure.
+fn Trainer.facing(take self, score: rules.Score, opponent_score: rules.Score) -> Trainer {
+  var trainer = @playing(Round.new_match(score, Clock.monotonic()), opponent_score: opponent_score)
   trainer.app.confirm()
   trainer
 }
@@ -993,7 +952,7 @@ test "her turn is under pressure when the opponent is likely to check out" {
     (70, false, "D19 D16"),
     (100, false, "D19 D16"),
   ] {
-    var trainer = Trainer.facing(90, opponent_score)
+    var trainer = Trainer.new().facing(90, opponent_score)
     expect trainer.press("").contains("Under pressure") == is_pressed
     _ = trainer.score([:single(20)])
     screen = trainer.press("?")
@@ -1003,7 +962,7 @@ test "her turn is under pressure when the opponent is likely to check out" {
 }
 
 test "a score that she can't finish is advised and drilled as usual, though she's under pressure" {
-  var trainer = Trainer.facing(119, 32)
+  var trainer = Trainer.new().facing(119, 32)
   _ = trainer.score([:single(20)])
   screen = trainer.press("?")
   expect screen.contains("Under pressure") and screen.contains("Try T19 10, leaving 32.")
@@ -1013,16 +972,11 @@ test "a score that she can't finish is advised and drilled as usual, though she'
 }
 
 test "a hint under pressure starts a drill of its own, beside the ordinary one" {
-  var drills = Drills.new()
-  drills.restart(Position { turn_start: 90, score: 70, darts: 2 })
-  var trainer = Trainer.new()
-  trainer.app = App.new(Progress { drills }, 1)
-  trainer.app.screen = Trainer.facing(90, 32).app.screen
+  var trainer = Trainer.new(drills: [on(70, 2)]).facing(90, 32)
   _ = trainer.score([:single(20)])
   expect panel_lines(trainer.press("?{escape}")).has("70* ▲▲ hint T20 D5 no throw")
 
-  // This is all that a restart keeps.
-  trainer.app = App.new(trainer.app.progress(), 1)
+  trainer.restart()
   expect trainer.press("").contains("With 2 darts: 70 70* ")
   for _ in 0..2 {
     _ = trainer.press("d")
@@ -1041,16 +995,8 @@ test "a hint under pressure starts a drill of its own, beside the ordinary one" 
   expect screen.contains("Drill 1 of 1  Under pressure") and screen.contains("Try T20 D5.")
 }
 
-// Begins a run's first match, in which she throws first.
-fn Trainer.match_from(score: preferences.MatchStart) -> Trainer {
-  var trainer = Trainer.new()
-  trainer.app.preferences.match_from = score
-  _ = trainer.press("m")
-  trainer
-}
-
 test "a line keeps up with her turn, and the averages with the match" {
-  var trainer = Trainer.match_from(501)
+  var trainer = Trainer.new(Preferences { match_from: 501 }).after("m")
   expect figures(trainer.press("")) == "no line | - | -"
   expect figures(trainer.count(:treble(20), "441")) == "T20: 60 | 180.0 | -"
   expect figures(trainer.count(:single(20), "421")) == "T20 20: 80 | 120.0 | -"
@@ -1080,14 +1026,14 @@ test "a line keeps up with her turn, and the averages with the match" {
 }
 
 test "her figures come from where the dart landed, whatever she typed" {
-  var trainer = Trainer.match_from(501)
+  var trainer = Trainer.new(Preferences { match_from: 501 }).after("m")
   trainer.hit(:treble(19), aimed_at: each(board.Bed.treble(19), board.Bed.bull))
   screen = trainer.press(each("454\r", "b\r", "0\r"))
   expect screen.contains("Not ") and figures(screen) == "T19: 57 | 171.0 | -"
 }
 
 test "a turn that busts scores nothing" {
-  var trainer = Trainer.match_from(101)
+  var trainer = Trainer.new(Preferences { match_from: 101 }).after("m")
   screen = trainer.score([:single(20), :single(20), :single(1)])
   expect figures(screen).starts_with("20 20 1: 41 | 41.0 |")
   _ = trainer.press("\r")
@@ -1096,7 +1042,7 @@ test "a turn that busts scores nothing" {
 }
 
 test "the opponent's average follows its busts and its checkout" {
-  var trainer = Trainer.match_from(101)
+  var trainer = Trainer.new(Preferences { match_from: 101 }).after("m")
   turns: List<(List<board.Bed>, Text, Text)> = [
     ([:treble(19), :treble(4), :miss], "T19 T4 Miss: 69", "69.0"),
     ([:single(16), :single(8), :single(13)], "16 8 13: bust", "34.5"),
@@ -1115,7 +1061,7 @@ test "the opponent's average follows its busts and its checkout" {
 }
 
 test "her winning turn stays on the screen" {
-  var trainer = Trainer.match_from(101)
+  var trainer = Trainer.new(Preferences { match_from: 101 }).after("m")
   screen = trainer.score([:treble(20), :single(1), :double(20)])
   expect figures(screen) == "T20 1 D20: 101 | 101.0 | -" and screen.contains("You win.")
   review = trainer.press("\r")
@@ -1128,14 +1074,14 @@ test "a dart that she leaves uncounted is in the review's average" {
     (board.Bed.double(20), "101.0"),
     (board.Bed.treble(20), "0.0"),
   )
-  var trainer = Trainer.match_from(101)
+  var trainer = Trainer.new(Preferences { match_from: 101 }).after("m")
   _ = trainer.score([:treble(20), :single(1)])
   trainer.hit(hit)
   expect trainer.press(escape).contains("you {average}, opponent - ")
 }
 
 test "a dart joins her figures only once she has counted it" {
-  var trainer = Trainer.match_from(101)
+  var trainer = Trainer.new(Preferences { match_from: 101 }).after("m")
   _ = trainer.score([:treble(20), :single(1), :miss])
   _ = trainer.press("\r")
   before = trainer.score(three_misses[..each(0..3)])
@@ -1149,8 +1095,7 @@ test "a dart joins her figures only once she has counted it" {
 
 test "practice and drills have none of a match's figures" {
   position = each(pressed(on(125, 3)), pressed(on(70, 2)), rules.new_turn(125))
-  var trainer =
-    Trainer.at(position, each(round.Kind.practice, round.Kind.drill), Coach.new(7, :double(16)), 1)
+  var trainer = Trainer.new().at(position, each(round.Kind.practice, round.Kind.drill))
   var screens =
     [trainer.press("")] + List.filled_by(position.darts, _ => trainer.score([:single(1)]))
   screens.push(trainer.press(escape))
@@ -1196,8 +1141,10 @@ fn plain_average(start: Int, score: Int, darts: Int) -> Text {
 test "whole matches agree with a plain scoreboard" {
   set_time_limit(120s)
   (accuracy, opponent_accuracy, match_from) = each((10, 9, 501), (6, 8, 101), (3, 3, 101))
-  var trainer = Trainer.new(accuracy), rng = random.new(accuracy), winners = Set<Bool>()
-  trainer.app.preferences = Preferences { accuracy, opponent_accuracy, match_from }
+  chosen = Preferences { accuracy, opponent_accuracy, match_from }
+  var trainer = Trainer.new(chosen, seed: accuracy)
+  var rng = random.new(accuracy)
+  var winners = Set<Bool>()
   its_coach = Coach.new(opponent_accuracy, :double(20), match_from)
   var miscounted = Set<Position>()
   for number in 0..6 {
@@ -1286,7 +1233,7 @@ const inputs = [
 
 test "any keys work on a screen of any size" {
   set_time_limit(120s)
-  var trainer = Trainer.new(each(1..4)), rng = random.new(each(1, 2))
+  var trainer = Trainer.new(seed: each(1..4)), rng = random.new(each(1, 2))
   for _ in 0..500 {
     trainer.session.resize((rng.below(120), rng.below(40)))
     _ = wait(1s * rng.below(7))
@@ -1299,7 +1246,7 @@ test "any keys work on a screen of any size" {
 test "both kinds of Backspace do the same, on every screen and whatever she has typed" {
   set_time_limit(120s)
   seed = each(1..=3)
-  var usual = Trainer.new(seed), other = Trainer.new(seed), rng = random.new(seed)
+  var usual = Trainer.new(seed: seed), other = Trainer.new(seed: seed), rng = random.new(seed)
   var erased_at = Set<entry.Question>()
   choices = inputs[..] + ["b", "t", "double ", " ", "-", "é"]
   for _ in 0..200 {
@@ -1318,7 +1265,8 @@ test "both kinds of Backspace do the same, on every screen and whatever she has 
 }
 
 test "the longest lines of a match and its review fit 80 by 24" {
-  var trainer = Trainer.in_match(pressed(Position { turn_start: 170, score: 110, darts: 2 }), 100)
+  position = pressed(Position { turn_start: 170, score: 110, darts: 2 })
+  var trainer = Trainer.new().at(position, :match_play, opponent_score: 100)
   trainer.hit(:single(1), aimed_at: board.Bed.bull)
   for keys in ["-999\r?x\r", "b\r-999\r", escape, escape] {
     expect not trainer.press(keys).contains("…")
@@ -1330,7 +1278,7 @@ test "the longest lines of a match and its review fit 80 by 24" {
 }
 
 test "a match's figures fit 80 by 24, with a hint and a refusal under pressure" {
-  var trainer = Trainer.facing(170, 32)
+  var trainer = Trainer.new().facing(170, 32)
   trainer.hit(:treble(20))
   screen = trainer.press("-999\r?x\r")
   expect figures(screen) == "T20: 60 | 180.0 | -" and not screen.contains("…")
@@ -1342,7 +1290,8 @@ test "a match's figures fit 80 by 24, with a hint and a refusal under pressure" 
 }
 
 test "each account of a bust fits below the line for her turn" {
-  var trainer = Trainer.in_match(rules.new_turn(each(179, 180, 181)), 301)
+  var trainer =
+    Trainer.new().at(rules.new_turn(each(179, 180, 181)), :match_play, opponent_score: 301)
   screen = trainer.score([:treble(20), :treble(20), :treble(20)])
   expect turn_line(screen) == "T20 T20 T20: bust" and not screen.contains("…")
   expect screen.contains("back to 1")

@@ -9,6 +9,7 @@ import ../entry { Entry }
 import ../geometry
 import ../helpers { middle_of }
 import ../opponent { Opponent }
+import ../preferences { Preferences }
 import ../progress { Progress }
 import ../round { Dart, Round }
 import ../rules { Position }
@@ -29,18 +30,63 @@ pub data Trainer { app: App, session: ui.Session }
 
 // Setting a scene
 
-pub fn Trainer.new(seed: Int = 1) -> Trainer {
-  Trainer { app: App.new(Progress {}, seed), session: ui.Session.new((80, 24)) }
+// Starts the program, at its menu. Each of the drills needs two fluent darts, and the seed alone
+// decides the luck.
+pub fn Trainer.new(
+  preferences: Preferences = Preferences {},
+  drills: [Position] = [],
+  seed: Int = 1,
+) -> Trainer {
+  var saved = Progress { preferences }
+  for position in drills { saved.drills.restart(position) }
+  Trainer { app: App.new(saved, seed), session: ui.Session.new((80, 24)) }
 }
 
-// Begins a round at this position. The seed alone decides how the darts scatter.
-pub fn Trainer.at(position: Position, kind: round.Kind, coach: Coach, seed: Int) -> Trainer {
-  var trainer = Trainer.new(seed)
-  played = Round.new(kind, [position], Clock.monotonic())
-  opponent: Opponent? = if kind is :match_play { Opponent.new(7, 40) } else { none }
-  trainer.app.screen = :play(Play { round: played, coach, entry: Entry.new(), opponent })
-  trainer
+// Gets to a scene as she would, by these keys.
+pub fn Trainer.after(take self, keys: Str) -> Trainer {
+  _ = @press(keys)
+  self
 }
+
+// Jumps into a round that only luck would lead to. The coach follows her preferences, but making
+// one is slow, so a test with many scenes passes its own.
+pub fn Trainer.playing(
+  take self,
+  take played: Round,
+  coach: Coach? = none,
+  opponent_score: rules.Score = 40,
+) -> Trainer {
+  chosen = @app.preferences
+  highest = max(played.starts[0].turn_start, rules.highest_finish)
+  opponent: Opponent? = if played.kind is :match_play {
+    Opponent.new(7, opponent_score)
+  } else {
+    none
+  }
+
+  @app.screen = :play(Play {
+    round: played,
+    coach: coach else Coach.new(chosen.accuracy, chosen.favorite, highest),
+    entry: Entry.new(),
+    opponent,
+  })
+
+  self
+}
+
+// `playing`, for a round of just this position.
+pub fn Trainer.at(
+  take self,
+  position: Position,
+  kind: round.Kind = :practice,
+  coach: Coach? = none,
+  opponent_score: rules.Score = 40,
+) -> Trainer {
+  @playing(Round.new(kind, [position], Clock.monotonic()), coach, opponent_score)
+}
+
+// Starts the program again, with only what it saves.
+pub fn Trainer.restart(edit self, seed: Int = 1) { @app = App.new(@app.progress(), seed) }
 
 // Pressing keys
 
@@ -144,7 +190,7 @@ pub fn Trainer.make_opponent_hit(edit self, hits: [board.Bed]) {
     var rng = random.new(seed)
     if targets.map(target => geometry.bed_at(throwing.throw(target, accuracy, edit rng))) == hits {
       screen = @app.screen
-      @app = App.new(@app.progress(), seed)
+      @restart(seed)
       @app.screen = screen
       return
     }

@@ -1,293 +1,13 @@
 import random
 import ./advice { Coach }
-import ./entry { Entry }
+import ./entry
 import ./helpers { on, owed, pressed, wait }
 import ./preferences { Preferences }
 import ./round { Dart, Round }
 import ./rules { Position }
 import ./board
-import ./view_tests/reading {
-  figures, large_digits, panel_lines, shows_position, turn_line, turns_shown,
-}
+import ./view_tests/reading { figures, panel_lines, shows_position, turn_line, turns_shown }
 import ./view_tests/driver { Trainer, ctrl_h, down, escape, left, right, three_misses, up }
-
-test "the arrows set the accuracy and the favorite double" {
-  var trainer = Trainer.new()
-  expect trainer.press("").contains("You hit 90% of singles, 25% of doubles and 22% of trebles.")
-  expect trainer.press(right).contains("31% of doubles")
-  expect trainer.press(down + left).contains("‹ D15 ›")
-  expect trainer.app.preferences.accuracy == 8
-}
-
-test "the arrows set where a match begins, and the opponent's accuracy" {
-  var trainer = Trainer.new()
-  expect trainer.press("").contains("Match from         ‹ 501 ›")
-  expect trainer.press(down.repeat(4) + left).contains("Match from         ‹ 301 ›")
-  screen = trainer.press(down + right)
-  expect screen.contains("Opponent           ‹ 8 of 10 ›") and screen.contains("31% of doubles")
-  expect trainer.app.preferences == Preferences { match_from: 301, opponent_accuracy: 8 }
-}
-
-test "she types a target, and then what remains" {
-  var trainer = Trainer.new()
-  expect trainer.press("\rt1").contains("Target? T1")
-  thrown = trainer.press("\x7f\x7f3 ")
-  expect thrown.contains("What remains?") and trainer.dart().target == :single(3)
-
-  rest = trainer.dart().position.score - trainer.dart().hit.points()
-  corrected = trainer.press("999\r")
-  expect corrected.contains("Not 999.") and corrected.contains("= {rest}.")
-  expect trainer.position().score == rest and trainer.position().darts == 2
-}
-
-test "Ctrl-H erases at both prompts" {
-  var trainer = Trainer.new(Preferences { accuracy: 10 }).at(rules.new_turn(28))
-  aimed = trainer.press("1{ctrl_h}20\r")
-  expect aimed.contains("You aimed at 20.") and aimed.contains("It hit 20.")
-  expect trainer.press("9{ctrl_h}8\r").contains("Right.")
-  expect trainer.press("b").contains("Target? Bull_")
-  emptied = trainer.press(ctrl_h)
-  expect emptied.contains("Target? _") and trainer.press(ctrl_h) == emptied
-}
-
-test "a bed that isn't on the board costs no dart" {
-  var trainer = Trainer.new()
-  expect trainer.press("\r\rt21\r").contains("There's no such bed.")
-  expect trainer.position().darts == 3 and not trainer.press("2").contains("no such bed")
-}
-
-test "a wrong count isn't marked right by leaving out some of its keys" {
-  (score, keys) = each((25, "-5"), (130, "1100"), (36, "d16"), (45, "2.5"))
-  var trainer = Trainer.new(Preferences { accuracy: 10 }).at(rules.new_turn(score))
-  trainer.hit(:single(20))
-  expect not trainer.press("{keys}\r").contains("Right.")
-}
-
-test "a dart isn't thrown at a bed other than the one that she spelled" {
-  (keys, meant) = each(
-    ("double16", board.Bed.double(16)),
-    ("treble20", board.Bed.treble(20)),
-    ("sb", board.Bed.outer_bull),
-  )
-  var trainer = Trainer.new().after("\r{keys}\r")
-  expect trainer.round().latest_dart() is none or trainer.dart().target == meant
-}
-
-test "keys that aren't a count are refused, and she's asked again" {
-  var trainer = Trainer.new()
-  refused = trainer.press("\r20\rd16\r")
-  expect refused.contains("That isn't a count.") and refused.contains("What remains? _")
-  expect trainer.press(trainer.right_count()).contains("Right.")
-  expect trainer.app.drills.queue.is_empty()
-}
-
-test "a space after the ring's letter doesn't split the target" {
-  (keys, meant) = each(
-    ("d 16\r", board.Bed.double(16)),
-    ("T 20 ", board.Bed.treble(20)),
-    ("d16 ", board.Bed.double(16)),
-  )
-  var trainer = Trainer.new()
-  expect trainer.press("\r{keys}").contains("What remains? _")
-  expect trainer.dart().target == meant and trainer.round().darts.is_empty()
-}
-
-test "words that spell no target are refused whole, and throw nothing" {
-  var trainer = Trainer.new()
-  screen = trainer.press("\rdouble 16\r")
-  expect trainer.round().latest_dart()?.target is none
-  expect screen.contains("There's no such bed.")
-}
-
-test "a count with a space after its sign is refused whole, and is no miscount" {
-  var trainer = Trainer.new(Preferences { accuracy: 10 }).at(rules.new_turn(25))
-  trainer.hit(:single(20))
-  screen = trainer.press("- 5\r")
-  expect trainer.dart().answer is none
-  expect screen.contains("That isn't a count.") and screen.contains("What remains? _")
-  expect trainer.press("5\r").contains("Right.") and owed(trainer.app.drills) == []
-}
-
-test "a space that's kept is shown and erased like any other character" {
-  (keys, shown, erased) = each(
-    ("\rdouble ", "Target? DOUBLE _", "Target? DOUBLE_"),
-    ("\r20 d ", "What remains? D _", "What remains? D_"),
-    ("\rd ", "Target? D_", "Target? _"),
-  )
-  var trainer = Trainer.new()
-  expect trainer.press(keys).contains(shown)
-  expect trainer.press("\x7f").contains(erased)
-}
-
-test "Space moves on between scores, and types nothing at an empty prompt" {
-  var trainer = Trainer.new().after("\r")
-  _ = trainer.play_leg()
-  screen = trainer.press("  ")
-  expect screen.contains("Practice 2 of 5") and screen.contains("Target? _")
-}
-
-// Whole answers, parts of them, and words that are neither.
-const words = [
-  "", "s", "d", "T", "dd", "double", "b", "x", "-", "0", "5", "21", "25", "d16", "16d", "t25", "-5",
-  "1100",
-]
-
-// What the keys spell at this prompt when they're read together, which entry.tests checks.
-fn spelled(question: entry.Question, keys: Str) -> Text? {
-  var whole = Entry.new()
-  for key in keys.chars { whole.type_key(key) }
-  match question {
-    :target => whole.target().map(bed => "{bed}")
-    :count => whole.count().map(count => "{count}")
-  }
-}
-
-fn Trainer.answer_taken(self, question: entry.Question) -> Text? {
-  dart = try @round().latest_dart()
-  match question {
-    :target => "{dart.target}"
-    :count => dart.answer.map(answer => "{answer.count}")
-  }
-}
-
-test "an answer is all that she typed at the prompt, wherever she puts a space" {
-  set_time_limit(120s)
-  (question, gap) = (each(entry.Question.all), each(" ", "  "))
-  coach = Coach.new(10, :double(16))
-  for first in words {
-    is_answer = spelled(question, first) is not none
-    is_gap_ignored = first == "" or (question is :target and first is "s" | "d" | "T")
-    for second in words {
-      var trainer = Trainer.new().at(rules.new_turn(170), coach: coach)
-      if question is :count { trainer.hit(:single(20)) }
-      if is_answer {
-        _ = trainer.press(first + gap)
-        expect (first, trainer.answer_taken(question)) == (first, spelled(question, first))
-        break
-      }
-
-      keys = first + gap + second
-      whole = if is_gap_ignored { first + second } else { keys }
-      screen = trainer.press("{keys}\r")
-      expect (keys, trainer.answer_taken(question)) == (keys, spelled(question, whole))
-      expect screen.contains(question.refusal) == (whole != "" and spelled(question, whole) is none)
-    }
-  }
-}
-
-test "the prompt shows every character that she types" {
-  (keys_before, title) = each(("\r", "Target?"), ("\r20\r", "What remains?"))
-  var trainer = Trainer.new().after(keys_before)
-  for key in List.filled_by(94, at => Char(u8(33 + at))).filter(key => key != '?') + ['é'] {
-    expect trainer.press("1{key}23").contains("{title} 1{key.upper_ascii()}23_")
-    expect trainer.press("\x7f".repeat(4)).contains("{title} _")
-  }
-}
-
-test "a round is five scores, each played to its checkout" {
-  var trainer = Trainer.new()
-  for leg in 1..=5 {
-    expect trainer.press("\r").contains("Practice {leg} of 5")
-    expect 41 <= trainer.position().score <= 80
-    expect trainer.position() == trainer.round().starts[leg - 1]
-    expect trainer.play_leg().contains("Game shot!")
-  }
-
-  all = "{trainer.round().darts.size}/{trainer.round().darts.size}"
-  expect trainer.press("\r")
-    .contains("5 checkouts, {all} good targets, {all} right counts, 0 hesitations")
-}
-
-test "a hint follows the preferences of each new round" {
-  var trainer = Trainer.new()
-  expect not trainer.press("\r").contains("Try")
-  for keys in [right, down + right] {
-    hinted = trainer.press("\t\t\t\t\t{escape}{keys}\r?")
-    coach = trainer.play().coach
-    expect coach.accuracy() == 8 and coach.favorite == trainer.app.preferences.favorite
-    expect hinted.contains("Try {trainer.advised_target().trim()} ")
-  }
-}
-
-test "the scoreboard shows each score and the darts in hand" {
-  coach = Coach.new(9, :double(16))
-  for score in 2..=170 {
-    position = Position { turn_start: 170, score, darts: 1 + score % 2 }
-    var trainer = Trainer.new().at(position, coach: coach)
-    expect shows_position(trainer.press(""), position)
-  }
-}
-
-test "a bust is explained, and the score goes back whatever she types" {
-  (hit, working) = each(
-    (board.Bed.treble(7), "20 - 21 = -1, below zero."),
-    (board.Bed.single(19), "20 - 19 = 1, which no double finishes."),
-    (board.Bed.single(20), "20 - 20 = 0, but not on a double."),
-  )
-  (keys, mark) = each(("b\r", "Right."), ("59\r", "Right."), ("20\r", "Not 20."), ("0\r", "Not 0."))
-  position = Position { turn_start: 59, score: 20, darts: each(1, 2) }
-  var trainer = Trainer.new(Preferences { accuracy: 10 }).at(position)
-  trainer.session.resize((130, 24))
-  trainer.hit(hit)
-  screen = trainer.press(keys)
-  expect screen.contains(mark) and screen.contains("{working} Bust: back to 59.")
-  expect shows_position(screen, rules.new_turn(59))
-}
-
-test "the screen doesn't give away what remains" {
-  var trainer = Trainer.new(Preferences { scores: :top })
-  for _ in 0..20 {
-    before = trainer.press(if trainer.app.screen is :play(_) { "" } else { "p" })
-    thrown = trainer.press("t20\r")
-    expect not thrown.contains(trainer.right_count().trim())
-    expect large_digits(thrown) == large_digits(before)
-    expect large_digits(trainer.press(trainer.right_count())) != large_digits(before)
-    _ = trainer.press("\t")
-  }
-}
-
-// The same dart is thrown at 170, where nothing comes of it, and at the scores around its own
-// worth. Until the count is confirmed, the two screens may differ only as they did before the
-// throw.
-test "no cell or color gives away a bust, a checkout or what remains" {
-  darts: rules.Darts = each(1, 2, 3)
-  (kind, coach) = (each(round.Kind.all), Coach.new(10, :double(16)))
-  var outcomes = List<rules.Outcome>()
-  for seed, target in ["t20\r", "d16\r", "d20\r", "d1\r", "19\r", "25\r", "b\r"] {
-    var far =
-      Trainer.new(seed: seed).at(Position { turn_start: 170, score: 170, darts }, kind, coach)
-    far_before = far.cells_after("")
-    _ = far.press(target)
-    hit = far.dart().hit
-    for score in [-1, 0, 1, 2, 41].filter_map(rest => rules.Score.of(hit.points() + rest)) {
-      turn_start = if darts == 3 { score } else { score + 20 }
-      var near = Trainer.new(seed: seed).at(Position { turn_start, score, darts }, kind, coach)
-      before = near.cells_after("")
-      expect near.press(target).contains("What remains?") and near.dart().hit == hit
-      outcomes.push(rules.outcome(score, hit))
-
-      // Nor does asking for a hint, confirming nothing or nonsense, or typing the right count.
-      for keys in ["x\r", "?\r{near.right_count().trim()}", "\x7f".repeat(3)] {
-        far_after = far.cells_after(keys)
-        for at, cell in near.cells_after(keys) {
-          expect cell == if before[at] == far_before[at] { far_after[at] } else { before[at] }
-        }
-      }
-
-      expect near.press(near.right_count()).contains("Right.")
-    }
-  }
-
-  expect outcomes.has(:checked_out) and outcomes.has(:leaves(2))
-  expect rules.Bust.all.all(reason => outcomes.has(:bust(reason)))
-}
-
-test "a hint that says what the dart would leave is gone when she counts" {
-  last_dart = Position { turn_start: 72, score: 52, darts: 1 }
-  var trainer = Trainer.new(Preferences { accuracy: 9 }).at(last_dart)
-  expect trainer.press("?").contains("Try 20, leaving 32.")
-  expect not trainer.press("20\r").contains("32") and trainer.right_count() == "32\r"
-}
 
 test "the review opens at a poor, slow, miscounted dart, and the arrows show the others" {
   var trainer = Trainer.new(Preferences { scores: :top }).after("\r")
@@ -437,15 +157,6 @@ test "the drills agree with a plain tally through rounds of practice and drills"
   expect drills_ended >= 10
 }
 
-test "the clock keeps running after a bed that isn't on the board" {
-  var trainer = Trainer.new().after("\r")
-  _ = wait(3s)
-  _ = trainer.press("t21\r")
-  _ = wait(3s)
-  _ = trainer.press("20\r")
-  expect trainer.dart().aim_time.seconds() == 6
-}
-
 test "a score that's skipped before its dart isn't held against the next" {
   var trainer = Trainer.new().after("\r?t1")
   _ = wait(1m)
@@ -548,20 +259,6 @@ test "a sound target is still good if it strays into a bust, or passes up a fini
   screen = trainer.press("{keys}\r")
   expect screen.contains(verdict) and screen.contains("1/1 good targets")
   expect owed(trainer.app.drills) == [1]
-}
-
-test "on a low score, the hint is a single" {
-  (accuracy, turn_start, score, hint) = each(
-    (1, 32, 5, "Try 1, leaving 4."),
-    (1, 40, 17, "Try 1, leaving 16."),
-    (1, 80, 41, "Try 9, leaving 32."),
-    (1, 32, 9, "Try 5, leaving 4."),
-    (1, 80, 9, "Try 1, leaving 8."),
-    (10, 100, 57, "Try 17, leaving 40."),
-  )
-  last_dart = Position { turn_start, score, darts: 1 }
-  var trainer = Trainer.new(Preferences { accuracy }, drills: [last_dart]).after("d")
-  expect trainer.press("?").contains(hint)
 }
 
 test "on a low score, the single is as advised, and a treble that saves turns is as good" {
@@ -786,100 +483,6 @@ test "she throws first in her first match, and the opponent in the next" {
   expect trainer.press("m").contains("The opponent was on 501.")
   expect trainer.press(escape).contains("Favorite double")
   expect trainer.press("m").contains("Target?") and trainer.opponent().last_turn is none
-}
-
-test "a target that she types during the opponent's turn throws no dart" {
-  var trainer = Trainer.new().at(rules.new_turn(301), :match_play, opponent_score: 301)
-  shown = trainer.score(three_misses)
-  expect shown.contains("The opponent was on 301.") and trainer.press("t 20") == shown
-  resumed = trainer.press("\r")
-  expect resumed.contains("Target? _") and shows_position(resumed, rules.new_turn(301))
-  expect trainer.press("t 20\r").contains("You aimed at T20.")
-
-  _ = trainer.press(trainer.right_count())
-  expect trainer.score([:miss, :miss]).contains("The opponent was on ")
-  expect trainer.press(" ").contains("Target? _")
-}
-
-test "a target that she types between scores throws no dart, unless she has moved on first" {
-  (keys, aimed_at) = each<(Text, board.Bed?)>(
-    ("d 16\r", none),
-    ("double 16 \r", none),
-    (" d16\r", board.Bed.double(16)),
-  )
-  var trainer = Trainer.paused(:between_drills)
-  screen = trainer.press(keys)
-  expect screen.contains("Drill 2 of 2") and trainer.round().latest_dart()?.target == aimed_at
-  expect screen.contains("Target? _") == (aimed_at is none)
-}
-
-// The screens that wait for her to move on, and that a target's prompt follows.
-type Pause = between_scores | between_drills | after_her_turn | before_her_first_turn
-
-fn Trainer.paused(pause: Pause) -> Trainer {
-  var trainer = Trainer.new()
-  match pause {
-    :between_scores => {
-      _ = trainer.press("p")
-      _ = trainer.play_leg()
-    }
-    :between_drills => {
-      trainer = Trainer.new(drills: [rules.new_turn(32), rules.new_turn(40)]).after("d")
-      expect trainer.score(three_misses).contains("That ends the turn.")
-    }
-    :after_her_turn => _ = trainer.press("m{"20\r999 ".repeat(3)}")
-    :before_her_first_turn => _ = trainer.press("m{escape}m")
-  }
-
-  expect trainer.press("").contains("Press Enter when you're ready.")
-  trainer
-}
-
-// Goes on from the same state, with the same luck.
-fn Trainer.twin(self) -> Trainer { Trainer { app: @app, session: ui.Session.new((80, 24)) } }
-
-test "no target that she begins at a pause is thrown, wherever she puts a space in it" {
-  set_time_limit(120s)
-  paused = Trainer.paused(each(Pause.all))
-  labels = board.targets.map(target => target.label().lower_ascii())
-  for keys in labels + ["S7", "16D", "db", "double16"] {
-    for at in 1..=keys.size {
-      var trainer = paused.twin()
-      screen = trainer.press("{keys[..at]} {keys[at..]}\r")
-      expect (keys, at, screen.contains("Target? _")) == (keys, at, true)
-      expect trainer.round().darts.size == paused.round().darts.size
-    }
-  }
-}
-
-test "at a pause, Space moves on until she types a letter or a digit, and Enter starts afresh" {
-  set_time_limit(120s)
-  var paused = Trainer.paused(each(Pause.all)), moved_on = paused.twin()
-  (shown, fresh) = (paused.press(""), moved_on.press("\r"))
-  letters_and_digits = ["t", "D", "x", "é", "0", "7"]
-  choices = letters_and_digits[..] + ["", "-", "?", "\x7f", up]
-  for first in choices {
-    for second in choices {
-      var trainer = paused.twin()
-      keys = first + second
-      has_begun = letters_and_digits.has(first) or letters_and_digits.has(second)
-      expect (keys, trainer.press("{keys} ")) == (keys, if has_begun { shown } else { fresh })
-      if has_begun {
-        _ = wait(1m)
-        expect trainer.press(" ") == shown and trainer.press("\r") == fresh
-      }
-
-      _ = wait(2s)
-      _ = trainer.press("19\r")
-      expect trainer.dart().target == :single(19) and trainer.dart().aim_time.seconds() == 2
-    }
-  }
-}
-
-test "Tab still moves on between scores, and drops what she has typed" {
-  var trainer = Trainer.paused(:between_drills)
-  screen = trainer.press("d1\t")
-  expect screen.contains("Drill 2 of 2") and screen.contains("Target? _")
 }
 
 test "Tab does nothing in a match" {

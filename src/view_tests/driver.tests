@@ -88,6 +88,9 @@ pub fn Trainer.at(
 // Starts the program again, with only what it saves.
 pub fn Trainer.restart(edit self, seed: Int = 1) { @app = App.new(@app.progress(), seed) }
 
+// Goes on from the same state, with the same luck.
+pub fn Trainer.twin(self) -> Trainer { Trainer { app: @app, session: ui.Session.new((80, 24)) } }
+
 // Pressing keys
 
 fn Trainer.frame_after(edit self, keys: Str) -> tui.Frame {

@@ -1,310 +1,13 @@
 import random
 import ./advice { Coach }
-import ./entry
 import ./helpers { on, owed, pressed, wait }
 import ./preferences { Preferences }
 import ./round { Dart, Round }
 import ./rules { Position }
 import ./board
-import ./view_tests/reading { figures, panel_lines, shows_position, turn_line, turns_shown }
+import ./view_tests/reading { figures, panel_lines, shows_position, turn_line }
 import ./view_tests/driver { Trainer, ctrl_h, down, escape, left, right, three_misses, up }
-
-test "the review opens at a poor, slow, miscounted dart, and the arrows show the others" {
-  var trainer = Trainer.new(Preferences { scores: :top }).after("\r")
-  first = trainer.position().score
-  _ = trainer.press(trainer.advised_target())
-  _ = trainer.press(trainer.right_count())
-  second = trainer.position().score
-  _ = wait(7s)
-
-  screen = trainer.press("1\r999\r{escape}")
-  expect screen.contains("0 checkouts, 1/2 good targets, 1/2 right counts, 1 hesitation")
-  expect screen.contains("7.0s!") and screen.contains("999 ✗") and screen.contains("+0.")
-  expect screen.contains("{second} with 2 darts")
-  expect trainer.press(up).contains("{first} with 3 darts")
-  expect trainer.press(escape).contains("Favorite double")
-}
-
-test "the review shows her route and its verdict beside the advised route" {
-  (keys, route, verdict) = each(
-    ("12", "12 D20", "as advised"),
-    ("20", "20 D16", "as good"),
-    ("d1", "D1 10 D20", "+0.2"),
-    ("t20", "T20, a bust", "would bust"),
-  )
-  var trainer =
-    Trainer.new(Preferences { accuracy: 9, favorite: :double(20) }).at(rules.new_turn(52))
-  screen = trainer.press("{keys}\r{escape}").words().list().join(" ")
-  expect screen.contains("12 D20 {verdict}")
-  expect screen.contains("Yours {route} ") and screen.contains("Advised 12 D20 ")
-}
-
-test "the review gives the chance of the route to her favorite, and not of the best route" {
-  var trainer =
-    Trainer.new(Preferences { accuracy: 8, favorite: :double(18) }).at(rules.new_turn(81))
-  lines = trainer.press("1\r{escape}").lines().map(line => line.words().list().join(" "))
-  expect lines.any(line => line.contains("Advised T15 D18 21% this turn, "))
-}
-
-test "a score that made her hesitate is drilled until she's quick" {
-  var trainer = Trainer.new()
-  expect trainer.press("d").contains("will wait here")
-  _ = trainer.press("\r")
-  hard = trainer.position()
-  _ = wait(6s)
-  expect trainer.press("20\r{escape}").contains("drill (1 waiting)")
-  expect trainer.press(escape).contains("With 3 darts: {hard.score}")
-
-  for _ in 0..2 {
-    expect trainer.press("d").contains("Drill 1 of 1") and trainer.position() == hard
-    _ = trainer.play_leg()
-    expect trainer.press("\r").contains("0 hesitations")
-  }
-
-  expect trainer.press(escape).contains("will wait here")
-}
-
-type Stumble =
-  | slow_aim
-  | hint
-  | costly_target
-  | busting_target
-  | slow_count
-  | miscount
-  | skipped_aim
-  | skipped_count
-  | slow_skipped_aim
-  | slow_skipped_count
-  | hinted_skipped_aim
-
-// The keys for a target that makes this stumble, or none if no target does at her score.
-fn Trainer.target_for(self, stumble: Stumble?) -> Text? {
-  target = try match stumble {
-    some(:costly_target) =>
-      board.targets.first_where(bed => @play().coach.judge(@position(), bed) is :costly(_))
-    some(:busting_target) => board.targets.first_where(bed => bed.points() > @position().score)
-    else => return @advised_target()
-  }
-
-  "{target.label()}\r"
-}
-
-// Returns a stumble about one time in three.
-fn Trainer.draw_stumble(self, edit rng: random.Rng) -> Stumble? {
-  stumble: Stumble? = if rng.below(3) == 0 { rng.choice(Stumble.all) } else { none }
-
-  // On a low score, such as 3, every poor target may be a bust, and on a high one, none is.
-  if @target_for(stumble) is none { none } else { stumble }
-}
-
-// Plays one dart against a time limit of three seconds. Apart from the stumble, it's just in time.
-// Drawing can add a millisecond to the simulated clock, so review.tests tries the exact limit.
-fn Trainer.play_dart(edit self, stumble: Stumble?, skip_key: Str = "\t") {
-  target = @target_for(stumble) else panic("no target makes that stumble")
-  if stumble is some(:hint | :hinted_skipped_aim) { _ = @press("?") }
-  _ = wait(if stumble is some(:slow_aim | :slow_skipped_aim) { 3010ms } else { 2990ms })
-  if stumble is some(:skipped_aim | :slow_skipped_aim | :hinted_skipped_aim) {
-    _ = @press(skip_key)
-    return
-  }
-
-  _ = @press(target)
-  _ = wait(if stumble is some(:slow_count | :slow_skipped_count) { 3010ms } else { 2990ms })
-  keys: Text = match stumble {
-    some(:miscount) => "999\r"
-    some(:skipped_count | :slow_skipped_count) => skip_key
-    else => @right_count()
-  }
-
-  _ = @press(keys)
-}
-
-test "the drills agree with a plain tally through rounds of practice and drills" {
-  set_time_limit(120s)
-  seed = each(1..=3)
-  chosen = Preferences { accuracy: 9, scores: :low, hesitation_seconds: 3 }
-  var trainer = Trainer.new(chosen, seed: seed), rng = random.new(seed)
-
-  // How many good darts are owed, by the score and the darts in hand.
-  var owed = Map<(Int, Int), Int>(), drills_ended = 0
-  for _ in 0..400 {
-    while not trainer.press("").contains("Target?") {
-      wants_drill = not owed.is_empty() and rng.below(3) > 0
-      _ = trainer.press(
-        if trainer.app.screen is :play(_) { "\r" } else if wants_drill { "d" } else { "p" }
-      )
-    }
-
-    key = (Int(trainer.position().score), Int(trainer.position().darts))
-    stumble = trainer.draw_stumble(edit rng)
-    trainer.play_dart(stumble)
-    match stumble {
-      some(:slow_aim | :hint | :slow_count | :miscount) => owed[key] = 2
-      some(:slow_skipped_aim | :slow_skipped_count | :hinted_skipped_aim) => owed[key] = 2
-      some(:costly_target | :busting_target | :skipped_aim | :skipped_count) => {}
-      none if owed.get(key) == 2 => owed[key] = 1
-      none => if owed.swap_remove(key) is not none { drills_ended += 1 }
-    }
-
-    queue = trainer.app.drills.queue
-    expect queue.size == owed.size
-    for drill in queue {
-      expect owed.get((Int(drill.position.score), Int(drill.position.darts)))
-        == Int(drill.repeats_left)
-    }
-  }
-
-  expect drills_ended >= 10
-}
-
-test "a score that's skipped before its dart isn't held against the next" {
-  var trainer = Trainer.new().after("\r?t1")
-  _ = wait(1m)
-  expect trainer.press("\t").contains("Target? _")
-  _ = trainer.play_leg()
-  expect trainer.app.drills.next_round() == [trainer.round().starts[0]]
-}
-
-test "a score that stumps her until she skips it is drilled" {
-  keys_before = each("\r", "\r20\r")
-  var trainer = Trainer.new().after(keys_before)
-  hard = trainer.round().starts[0]
-  _ = wait(1m)
-  _ = trainer.press("\t")
-  expect trainer.app.drills.next_round() == [hard]
-}
-
-test "the review marks a count that she gave up on slowly" {
-  var trainer = Trainer.new().after("\r20\r")
-  _ = wait(7s)
-  screen = trainer.press(escape)
-  expect screen.contains("0/0 right counts, 1 hesitation") and screen.contains("7.0s!")
-}
-
-type WayOut = answer | skip | end_round | quit
-
-fn Trainer.leave_question(edit self, way: WayOut) {
-  match way {
-    :answer if @round().phase is :aiming(_) => _ = @press("{@advised_target()}{escape}")
-    :answer => _ = @press(@right_count())
-    :skip => _ = @press("\t")
-    :end_round => _ = @press(escape)
-    :quit => @app.stop_round()  // as main does after Ctrl-C or a signal
-  }
-}
-
-test "a score is drilled exactly when she hesitated, however she leaves the question" {
-  (kind, coach) = (each(round.Kind.all), Coach.new(9, :double(16)))
-  position = Position { turn_start: 61, score: 61, darts: each(1, 2, 3) }
-  for question in entry.Question.all {
-    // Tab doesn't leave a question in a match.
-    for way in WayOut.all.filter(way => not (way is :skip and kind is :match_play)) {
-      for (time, uses_hint) in [(4990ms, false), (5010ms, false), (1h, false), (1s, true)] {
-        var trainer = Trainer.new().at(position, kind, coach)
-        if uses_hint { _ = trainer.press("?") }
-        if question is :count { _ = trainer.press(trainer.advised_target()) }
-        _ = wait(time)
-        trainer.leave_question(way)
-        expected: List<Position> = if time > 5s or uses_hint { [position] } else { [] }
-        expect trainer.app.drills.next_round() == expected
-      }
-    }
-  }
-}
-
-test "a drill far from a finish has its hint, though a round of practice came before it" {
-  var trainer = Trainer.new(drills: [Position { turn_start: 497, score: 437, darts: 2 }])
-  expect trainer.press("p{escape}d?").contains("Try T20 T20, leaving 317.")
-  expect shows_position(trainer.press(""), trainer.position())
-}
-
-test "aiming at a bust isn't a good target, and doesn't count toward ending the drill" {
-  last_dart = Position { turn_start: 26, score: 6, darts: 1 }
-  var trainer = Trainer.new(Preferences { accuracy: 2 }, drills: [last_dart]).after("d")
-  _ = trainer.press("t20\r")
-  screen = trainer.press("{trainer.right_count()}\r")
-  expect owed(trainer.app.drills) == [2]
-  expect screen.contains("would bust") and screen.contains("0/1 good targets")
-}
-
-test "a target that leaves one, or zero without a double, would bust and starts no drill" {
-  coach = Coach.new(each(1..=10), :double(16))
-  for (score, keys) in [(17, "16\r"), (20, "20\r")] {
-    var trainer = Trainer.new().at(rules.new_turn(score), coach: coach)
-    _ = trainer.press(keys)
-    expect trainer.press("{trainer.right_count()}{escape}").contains("would bust")
-    expect owed(trainer.app.drills) == []
-  }
-}
-
-test "a lucky checkout counts, though its target would bust" {
-  var trainer = Trainer.new(drills: [rules.new_turn(2)]).after("d")
-  trainer.hit(:double(1), aimed_at: board.Bed.double(20))
-  expect trainer.press("0\r").contains("Game shot!")
-  screen = trainer.press("\r")
-  expect screen.contains("1 checkout, 0/1 good targets") and screen.contains("would bust")
-  expect screen.lines()
-    .any(line => line.contains("D20, a bust") and line.contains("turns on average"))
-  expect owed(trainer.app.drills) == [2]
-}
-
-test "a sound target is still good if it strays into a bust, or passes up a finish" {
-  (turn_start, score, target, hit, keys, verdict) = each(
-    (32, 3, board.Bed.single(1), board.Bed.single(20), "b\r", "as advised"),
-    (50, 50, board.Bed.single(18), board.Bed.single(18), "32\r", "as good"),
-  )
-  last_dart = Position { turn_start, score, darts: 1 }
-  var trainer = Trainer.new(Preferences { accuracy: 5 }, drills: [last_dart]).after("d")
-  trainer.hit(hit, aimed_at: target)
-  screen = trainer.press("{keys}\r")
-  expect screen.contains(verdict) and screen.contains("1/1 good targets")
-  expect owed(trainer.app.drills) == [1]
-}
-
-test "on a low score, the single is as advised, and a treble that saves turns is as good" {
-  (keys, verdict) = each(("1\r", "as advised"), ("t1\r", "as good"))
-  last_dart = Position { turn_start: 32, score: 5, darts: 1 }
-  var trainer = Trainer.new(Preferences { accuracy: 1 }, drills: [last_dart]).after("d")
-  _ = trainer.press(keys)
-  screen = trainer.press("{trainer.right_count()}\r")
-  expect screen.contains(verdict) and screen.contains("1/1 good targets")
-  expect owed(trainer.app.drills) == [1]
-  expect (turns_shown(screen, "Yours") < turns_shown(screen, "Advised")) == (verdict == "as good")
-}
-
-test "a score that stumps her until she skips it has a row in the review" {
-  var trainer =
-    Trainer.new(Preferences { hesitation_seconds: 2 }, drills: [rules.new_turn(81)]).after("d")
-  _ = wait(3s)
-  screen = trainer.press("\t")
-  expect trainer.app.screen is :review(_)
-  lines = panel_lines(screen)
-  expect lines[0] == "0 checkouts, 0/0 good targets, 0/0 right counts, 1 hesitation"
-  expect lines.filter(line => line.contains("▲")) == ["81 ▲▲▲ 3.0s! Bull 15 D8 no throw"]
-  expect owed(trainer.app.drills) == [2]
-  expect trainer.press("d?").contains("Try Bull 15 D8.")
-}
-
-test "the review opens on a score that she left after a hint, and omits those left at once" {
-  starts = [rules.new_turn(52), rules.new_turn(60), rules.new_turn(70), rules.new_turn(80)]
-  var trainer = Trainer.new().playing(Round.new(:practice, starts, Clock.monotonic()))
-  trainer.hit(:single(20))
-  screen = trainer.press("32\r?\t\t{escape}")
-  lines = panel_lines(screen)
-  expect lines[0] == "0 checkouts, 1/1 good targets, 1/1 right counts, 1 hesitation"
-  expect lines.filter(line => line.contains("▲"))
-    == ["52 ▲▲▲ 20 0.0s 20 D16 as advised 20 32 0.0s", "32 ▲▲ hint D16 no throw"]
-  expect screen.contains("32 with 2 darts")
-}
-
-test "a score with no throw has the advice and the figures that a dart there has" {
-  (position, coach) =
-    (Position { turn_start: 81, score: 81, darts: each(1, 2, 3) }, Coach.new(8, :double(18)))
-  var thrown = Trainer.new().at(position, :drill, coach)
-  var stumped = Trainer.new().at(position, :drill, coach)
-  with_dart = panel_lines(thrown.press("1\r{escape}"))
-  expect panel_lines(stumped.press("?{escape}"))[3..] == with_dart[4..7]
-}
+import ./entry
 
 test "a pressure dart is judged by its chance of finishing in this turn" {
   coach = Coach.new(7, :double(16))
@@ -364,93 +67,6 @@ test "a pressure drill is played under pressure to the end of its turn" {
   menu = trainer.press("\r{escape}")
   expect menu.contains("Scores to drill (* means under pressure)")
     and menu.contains("With 2 darts: 70* ")
-}
-
-test "a round that she ends at once has no review, and adds no drill" {
-  var trainer = Trainer.new()
-  expect trainer.press("\r").contains("Target?")
-  expect trainer.press(escape).contains("Favorite double") and owed(trainer.app.drills) == []
-}
-
-data ExpectedRow {
-  position: Position,
-  route: Text,
-  aim_time: Text,
-  is_thrown: Bool,
-  is_hesitation: Bool,
-  is_lesson: Bool,
-}
-
-// What the review should say about the question before her, if she makes this stumble at it.
-fn Trainer.expected_row(self, stumble: Stumble?) -> ExpectedRow? {
-  if stumble == :skipped_aim { return none }
-  aim_time = match stumble {
-    some(:hint | :hinted_skipped_aim) => "hint"
-    some(:slow_aim | :slow_skipped_aim) => "3.0s!"
-    else => "3.0s"
-  }
-
-  ExpectedRow {
-    position: @position(),
-    route: @advised_route().join(" "),
-    aim_time,
-    is_thrown: stumble is not some(:slow_skipped_aim | :hinted_skipped_aim),
-    is_hesitation: aim_time != "3.0s" or stumble is some(:slow_count | :slow_skipped_count),
-    is_lesson: stumble is not none,
-  }
-}
-
-fn ExpectedRow.check_selected(self, screen: Str) {
-  lines = panel_lines(screen)
-  (start, middle) = ("{@position.score} {"▲".repeat(@position.darts)} ", "{@aim_time} {@route} ")
-  if @is_thrown {
-    expect lines.any(
-      line => line.starts_with(start) and line.contains(middle) and not line.contains("no throw")
-    )
-  } else {
-    expect lines.has("{start}{middle}no throw")
-  }
-
-  expect screen.contains(" {@position.score} with {@position.darts} dart")
-  expect lines.any(line => line.starts_with("Advised {@route}") and line.ends_with("on average"))
-  expect lines.count(line => line.starts_with("If it ")) == 2
-  expect screen.contains("Yours") == @is_thrown and screen.contains(" = ") == @is_thrown
-}
-
-test "the review has each dart and each hesitation, in the order of play, and nothing else" {
-  set_time_limit(120s)
-  seed = each(1..=3)
-  chosen = Preferences { accuracy: 7, scores: :whole, hesitation_seconds: 3 }
-  var trainer = Trainer.new(chosen, seed: seed), rng = random.new(seed)
-  for _ in 0..12 {
-    _ = trainer.press(
-      if owed(trainer.app.drills).is_empty() or rng.below(2) == 0 { "p" } else { "d" }
-    )
-    var rows = List<ExpectedRow>()
-    while trainer.app.screen is :play(_) {
-      if trainer.round().phase is :leg_over {
-        _ = wait(1m)
-        _ = trainer.press(["\r", "\t", escape][rng.below(3)])
-        continue
-      }
-
-      stumble = trainer.draw_stumble(edit rng)
-      if trainer.expected_row(stumble) is some(row) { rows.push(row) }
-      trainer.play_dart(stumble, skip_key: if rng.below(3) == 0 { escape } else { "\t" })
-    }
-
-    expect (trainer.app.screen is :menu) == rows.is_empty()
-    if rows.is_empty() { continue }
-    screen = trainer.press("")
-    expect screen.contains("/{rows.count(row => row.is_thrown)} good targets")
-    expect screen.contains(" {rows.count(row => row.is_hesitation)} hesitation")
-    opening = rows.find_where(row => row.is_lesson) else 0
-    rows[opening].check_selected(screen)
-
-    rows[0].check_selected(trainer.press(up.repeat(opening)))
-    for row in rows[1..] { row.check_selected(trainer.press(down)) }
-    expect trainer.cells_after("") == trainer.cells_after(down)
-  }
 }
 
 test "she throws first in her first match, and the opponent in the next" {
@@ -525,14 +141,6 @@ test "she wins by checking out first, and the opponent throws no more" {
   }
 
   expect trainer.press("").contains("Review: Won") and trainer.press("").contains("1 checkout,")
-}
-
-test "a miscount far from a finish starts an ordinary drill" {
-  position = Position { turn_start: 497, score: 437, darts: 2 }
-  var trainer = Trainer.new().at(position, :match_play, opponent_score: 301)
-  _ = trainer.press("t20\r999\r")
-  trainer.restart()
-  expect trainer.press("d").contains("Drill 1 of 1") and trainer.position() == position
 }
 
 test "her bust ends her turn, and the opponent throws" {

@@ -106,6 +106,15 @@ test "a second copy can't use the same folder" with scenarios {
   })
 }
 
+test "a file that's named as the folder is reported and left alone" with scenarios {
+  on_machine(() => {
+    write_file("darts", "shopping list")
+    ended = run_command("darts")
+    expect ended.exit_code == 1 and ended.stderr.contains("can't make the folder")
+    expect read_file("darts") == "shopping list"
+  })
+}
+
 test "a damaged file is reported and left alone" with scenarios {
   contents = each(
     "shopping list",

@@ -89,6 +89,31 @@ test "she wins by checking out first, and the opponent throws no more" {
   expect trainer.press("").contains("Review: Won") and trainer.press("").contains("1 checkout,")
 }
 
+test "a letter holds Space back after her win, and neither Enter nor Space leaves the review" {
+  var trainer = Trainer.new(Preferences { accuracy: 10, match_from: 101 }).after("m")
+  expect trainer.score([:treble(20), :single(1), :double(20)]).contains("You win.")
+  won = trainer.cells_after("")
+  for key in ["x", " "] { expect trainer.cells_after(key) == won }
+
+  expect trainer.press("\r").contains("Review: Won")
+  review = trainer.cells_after("")
+  for key in ["\r", " "] { expect trainer.cells_after(key) == review }
+}
+
+test "a match that she loses before her first dart ends at the menu" {
+  chosen = Preferences { match_from: 101, opponent_accuracy: 10 }
+  for seed in 0..100 {
+    var trainer = Trainer.new(chosen, seed: seed).after("m{escape}m")
+    if trainer.opponent().score is none {
+      expect trainer.press("").contains("The opponent wins.")
+      expect trainer.press("\r").contains("Favorite double")
+      return
+    }
+  }
+
+  panic("the opponent never checked out in its first turn")
+}
+
 // The score after this dart, by the spec's words, or none for a bust.
 fn counted_down(score: Int, hit: board.Bed) -> Int? {
   rest = score - hit.points()

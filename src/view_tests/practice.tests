@@ -21,6 +21,16 @@ test "a round is five scores, each played to its checkout" {
     .contains("5 checkouts, {all} good targets, {all} right counts, 0 hesitations")
 }
 
+test "a new turn is announced after the third count, and a checkout counts every turn's darts" {
+  var trainer = Trainer.new(Preferences { accuracy: 10 }).at(rules.new_turn(35))
+  for thrown in 1..=3 {
+    screen = trainer.count(:single(1), "{35 - thrown}")
+    expect screen.contains("Right.") and screen.contains("New turn.") == (thrown == 3)
+  }
+
+  expect trainer.count(:double(16), "0").contains("Game shot! Out in 4 darts.")
+}
+
 test "the scoreboard shows each score and the darts in hand" {
   coach = Coach.new(9, :double(16))
   for score in 2..=170 {

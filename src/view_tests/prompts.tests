@@ -34,6 +34,15 @@ test "a bed that isn't on the board costs no dart" {
   expect trainer.position().darts == 3 and not trainer.press("2").contains("no such bed")
 }
 
+test "Enter or Space clears a refusal, and Space throws as soon as the keys spell a target" {
+  var trainer = Trainer.new().at(rules.new_turn(100))
+  fresh = trainer.press("")
+  expect trainer.press("t21\r").contains("There's no such bed.")
+  expect trainer.press(each("\r", " ")) == fresh and trainer.position() == rules.new_turn(100)
+  thrown = trainer.press("16 d")
+  expect thrown.contains("You aimed at 16.") and thrown.contains("What remains? D_")
+}
+
 test "the clock keeps running after a bed that isn't on the board" {
   var trainer = Trainer.new().after("\r")
   _ = wait(3s)

@@ -1,6 +1,7 @@
 // The review's rows and their details, for darts and for scores that she left without a throw.
 import random
 import ../advice { Coach }
+import ../board
 import ../helpers { owed, wait }
 import ../preferences { Preferences }
 import ../round { Round }
@@ -38,6 +39,16 @@ test "the review gives the chance of the route to her favorite, and not of the b
   expect lines.any(line => line.contains("Advised T15 D18 21% this turn, "))
 }
 
+test "a dart outside the double ring misses the board, and the review has the way on from that" {
+  var trainer = Trainer.new(drills: [rules.new_turn(40)]).after("d")
+  trainer.hit(:miss, aimed_at: board.Bed.double(20))
+  expect trainer.press("").contains("It missed the board.")
+  counted = trainer.press("40\r")
+  expect counted.contains("Right.") and counted.contains("40 - 0 = 40.")
+  expect panel_lines(trainer.press(escape)).filter(line => line.starts_with("If it "))
+    == ["If it misses the board (38%): 40 left, so D20", "If it hits 20 (34%): 20 left, so D10"]
+}
+
 test "the review marks a count that she gave up on slowly" {
   var trainer = Trainer.new().after("\r20\r")
   _ = wait(7s)
@@ -56,6 +67,12 @@ test "a score that stumps her until she skips it has a row in the review" {
   expect lines.filter(line => line.contains("▲")) == ["81 ▲▲▲ 3.0s! Bull 15 D8 no throw"]
   expect owed(trainer.app.drills) == [2]
   expect trainer.press("d?").contains("Try Bull 15 D8.")
+}
+
+test "a time of more than a minute is shown as just that" {
+  var trainer = Trainer.new(drills: [rules.new_turn(81)]).after("d")
+  _ = wait(61s)
+  expect panel_lines(trainer.press("\t")).has("81 ▲▲▲ >60s! Bull 15 D8 no throw")
 }
 
 test "the review opens on a score that she left after a hint, and omits those left at once" {

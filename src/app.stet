@@ -5,16 +5,16 @@ import ./advice { Coach }
 import ./board
 import ./drills { Drills }
 import ./entry { Entry }
+import ./kept_coach { KeptCoach }
 import ./opponent { Opponent }
-import ./preferences { Field, Preferences, ScoreRange }
+import ./practice
+import ./preferences { Field, Preferences }
 import ./progress { Progress }
 import ./review { Row }
 import ./round { Round }
-import ./rules { Position }
+import ./rules
 import ./scoring { Tallies }
 import ./throwing
-
-const scores_per_practice = 5
 
 // A round, and the coach for the preferences that it began with.
 pub data Play {
@@ -45,8 +45,7 @@ pub type App {
   pub field: Field = :accuracy,
   pub screen: Screen = :menu,
   rng: Rng,
-  // This is kept for the next round, since making one takes a moment.
-  coach: Coach? = none,
+  kept_coach: KeptCoach = KeptCoach.new(),
   throws_first_next: Bool = true,
 }
 
@@ -56,31 +55,12 @@ pub fn App.new(start: Progress, seed: Int) -> App {
 
 pub fn App.progress(self) -> Progress { Progress { preferences: @preferences, drills: @drills } }
 
-// A whole turn, on a score in her range that three darts can finish.
-spec fn is_fair_start(start: Position, range: ScoreRange) -> Bool {
-  start.darts == 3
-    and range.lowest <= start.score <= range.highest
-    and start.score is not 159 | 162 | 163 | 165 | 166 | 168 | 169
-}
-
-spec fn are_different(starts: [Position]) -> Bool {
-  every later in 0..starts.size {
-    every earlier in 0..later { starts[earlier].score != starts[later].score }
-  }
-}
-
-pub spec fn is_fair_deal(starts: [Position], range: ScoreRange) -> Bool {
-  starts.size == 5
-    and are_different(starts)
-    and every start in starts { is_fair_start(start, range) }
-}
-
 pub fn App.start_practice(edit self) {
   claim @screen is :play(play)
     and play.round.kind is :practice
-    and is_fair_deal(play.round.starts, old @preferences.scores)
+    and practice.is_fair_deal(play.round.starts, old @preferences.scores)
 
-  @start(:practice, deal(@preferences.scores, edit @rng))
+  @start(:practice, practice.deal(@preferences.scores, edit @rng))
 }
 
 // The order is shuffled, or the darts of one turn would come back in a row and prompt each other.
@@ -92,7 +72,7 @@ pub fn App.start_drill(edit self) {
 
 pub fn App.start_match(edit self) {
   score = @preferences.match_from
-  coach = @current_coach(score)
+  coach = @kept_coach.for_round(@preferences, score)
   opponent = Opponent.new(@preferences.opponent_accuracy, score)
   now = Clock.monotonic()
   var play = Play { round: Round.new_match(score, now), coach, entry: Entry.new(), opponent }
@@ -101,45 +81,13 @@ pub fn App.start_match(edit self) {
   @screen = :play(play)
 }
 
-fn deal(range: ScoreRange, edit rng: Rng) -> List<Position> {
-  claim is_fair_deal(result, range)
-
-  var finishes = List<Position>()
-  for score in range.lowest..=range.highest {
-    invariant finishes.size >= min(score - range.lowest, 5)
-    invariant every start in finishes { is_fair_start(start, range) and start.score < score }
-    invariant are_different(finishes)
-
-    if rules.can_finish(score, rules.darts_per_turn) { finishes.push(rules.new_turn(score)) }
-  }
-
-  rng.sample(finishes, scores_per_practice)
-}
-
 fn App.start(edit self, kind: round.Kind, take starts: round.Starts) {
   highest = starts.map(start => start.turn_start).max() else panic("a round has a score")
-  coach = @current_coach(highest)
+  coach = @kept_coach.for_round(@preferences, highest)
 
   // The clock is read last, so that she isn't timed while the coach plans.
   @screen =
     :play(Play { round: Round.new(kind, starts, Clock.monotonic()), coach, entry: Entry.new() })
-}
-
-fn App.current_coach(edit self, turn_start: rules.Score) -> Coach {
-  // A coach that was kept never brings an earlier round's preferences with it.
-  claim result.accuracy() == @preferences.accuracy and result.favorite == @preferences.favorite
-
-  var coach = match @coach {
-    some(kept) if kept.accuracy() == @preferences.accuracy and kept.covers(turn_start) => kept
-
-    // One coach serves every round of practice, whichever scores are dealt.
-    else =>
-      Coach.new(@preferences.accuracy, @preferences.favorite, max(turn_start, rules.highest_finish))
-  }
-
-  coach.set_favorite(@preferences.favorite)
-  @coach = coach
-  coach
 }
 
 // Answers the question with what has been typed, or moves on from a finished score or the

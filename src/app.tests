@@ -1,4 +1,6 @@
 import ./helpers { examined_dart }
+import ./preferences { ScoreRange }
+import ./rules { Position }
 
 const no_finish = [159, 162, 163, 165, 166, 168, 169]
 

@@ -2,7 +2,6 @@
 import random { Rng }
 import unicode
 import ./advice { Coach }
-import ./board
 import ./drills { Drills }
 import ./entry { Entry }
 import ./kept_coach { KeptCoach }
@@ -11,7 +10,7 @@ import ./practice
 import ./preferences { Field, Preferences }
 import ./progress { Progress }
 import ./review { Row }
-import ./round { Round }
+import ./round { MatchResult, Round }
 import ./rules
 import ./scoring { Tallies }
 import ./throwing
@@ -24,14 +23,6 @@ pub data Play {
   is_entry_refused: Bool = false,
   // For the review, in the order of play.
   rows: List<Row> = [],
-  // Only a match has one.
-  opponent: Opponent? = none,
-}
-
-pub table MatchResult | title: Str {
-  won                 | "Won"
-  lost                | "Lost"
-  unfinished          | "Unfinished"
 }
 
 pub data Review { rows: List<Row>, selected: Size, match_result: MatchResult?, tallies: Tallies? }
@@ -75,13 +66,13 @@ pub fn App.start_match(edit self) {
   coach = @kept_coach.for_round(@preferences, score)
   opponent = Opponent.new(@preferences.opponent_accuracy, score)
   now = Clock.monotonic()
-  var play = Play { round: Round.new_match(score, now), coach, entry: Entry.new(), opponent }
-  if @throws_first_next { play.begin_her_turn(now) } else { play.let_opponent_throw(edit @rng) }
+  var played = Round.new_match(score, opponent, now)
+  if @throws_first_next { played.begin_her_turn(now) } else { played.let_opponent_throw(edit @rng) }
   @throws_first_next = not @throws_first_next
-  @screen = :play(play)
+  @screen = :play(Play { round: played, coach, entry: Entry.new() })
 }
 
-fn App.start(edit self, kind: round.Kind, take starts: round.Starts) {
+fn App.start(edit self, take kind: round.Kind, take starts: round.Starts) {
   highest = starts.map(start => start.turn_start).max() else panic("a round has a score")
   coach = @kept_coach.for_round(@preferences, highest)
 
@@ -154,7 +145,7 @@ fn App.follow_round(edit self) {
   }
 
   if play.round.phase is :round_over {
-    @screen = review_screen(play.rows, play.match_result(), play.tallies())
+    @screen = review_screen(play.rows, play.round.match_result(), play.round.tallies())
   }
 }
 
@@ -186,8 +177,8 @@ fn Play.clear_entry(edit self) { (@entry, @is_entry_refused) = (Entry.new(), fal
 fn Play.confirm(edit self, edit rng: Rng, now: MonotonicTime) {
   // The opponent takes one whole turn when she has counted the last dart of hers, and at no other
   // time. Her score is what her own dart left.
-  claim if old @opponent is some(before) {
-    @opponent is some(after)
+  claim if old @round.kind is :match_play(before) {
+    @round.kind is :match_play(after)
       and if old @round.phase is :counting(dart) and @round.phase is :waiting(score) {
         opponent.has_taken_one_turn(before, after)
           and dart.position.after(dart.hit) == rules.new_turn(score)
@@ -198,7 +189,7 @@ fn Play.confirm(edit self, edit rng: Rng, now: MonotonicTime) {
   }
 
   // Then she has a whole turn from that score, unless the opponent has checked out.
-  claim if old @round.phase is :waiting(score) and old @opponent is some(rival) {
+  claim if old @round.phase is :waiting(score) and old @round.kind is :match_play(rival) {
     if rival.score is not none {
       @round.phase == :aiming(rules.new_turn(score, rival.is_threatening()))
     } else {
@@ -206,9 +197,12 @@ fn Play.confirm(edit self, edit rng: Rng, now: MonotonicTime) {
     }
   }
 
+  // The opponent's darts add no row to her review, and don't change her advice.
+  claim identical(@rows, old @rows) and identical(@coach, old @coach)
+
   typed = @entry
   @clear_entry()
-  question = @round.question() else return @move_on(now)
+  question = @round.question() else return @round.move_on(now)
   match question {
     :target => match typed.target() {
       some(target) => @round.throw(target, throwing.throw(target, @coach.accuracy(), edit rng), now)
@@ -217,47 +211,9 @@ fn Play.confirm(edit self, edit rng: Rng, now: MonotonicTime) {
     :count => match typed.count() {
       some(count) => {
         @round.answer(count, now)
-        if @round.phase is :waiting(_) { @let_opponent_throw(edit rng) }
+        if @round.phase is :waiting(_) { @round.let_opponent_throw(edit rng) }
       }
       none => @is_entry_refused = not typed.is_empty()
     }
   }
-}
-
-fn Play.move_on(edit self, now: MonotonicTime) {
-  if @round.phase is not :waiting(_) { return @round.next_leg(now) }
-  if @match_result() is some(:lost) { @round.stop(now) } else { @begin_her_turn(now) }
-}
-
-fn Play.begin_her_turn(edit self, now: MonotonicTime) {
-  opponent = @opponent else panic("a match has an opponent")
-  @round.begin_turn(opponent.is_threatening(), now)
-}
-
-fn Play.let_opponent_throw(edit self, edit rng: Rng) {
-  // Its darts never change her score or her darts, and add no row to her review.
-  claim identical(self, Play { ..old self, opponent: @opponent })
-
-  edit opponent = @opponent else panic("a match has an opponent")
-  opponent.take_turn(edit rng)
-}
-
-// What each average is worked out from, or none if this isn't a match.
-pub fn Play.tallies(self) -> Tallies? {
-  opponent = try @opponent
-  Tallies { hers: @round.tally(), opponents: opponent.tally }
-}
-
-// How the match stands, or none if this isn't one. A checkout wins it, even if she leaves at once.
-pub fn Play.match_result(self) -> MatchResult? {
-  claim (result == :lost) == (@opponent is some(rival) and rival.score is none)
-  claim (result == :won)
-    == (@opponent?.score is not none
-      and @round.darts.last() is some(last)
-      and board.counts_double(last.hit)
-      and board.worth(last.hit) == last.position.score)
-
-  opponent = try @opponent
-  if opponent.score is none { return :lost }
-  if @round.darts.last() is some(dart) and dart.is_checkout() { :won } else { :unfinished }
 }

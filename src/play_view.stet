@@ -44,11 +44,12 @@ fn questions(play: Play, rows: Size) {
 
 fn heading(play: Play) {
   round = play.round
+  place = "{round.leg + 1} of {round.starts.size}"
   ui.row(gap: 2, () => {
-    match play.opponent {
-      some(opponent) => ui.label("Opponent on {opponent.score else 0}", style: look.strong)
-      none =>
-        ui.label("{round.kind.title} {round.leg + 1} of {round.starts.size}", style: look.muted)
+    match round.kind {
+      :practice => ui.label("Practice {place}", style: look.muted)
+      :drill => ui.label("Drill {place}", style: look.muted)
+      :match_play(opponent) => ui.label("Opponent on {opponent.score else 0}", style: look.strong)
     }
 
     if round.is_under_pressure() { ui.label("Under pressure", style: look.bad) }
@@ -69,7 +70,7 @@ pub fn handle_keys(edit app: App) {
     })
   }
 
-  is_match = app.screen is :play(current) and current.round.kind is :match_play
+  is_match = app.screen is :play(current) and current.round.kind is :match_play(_)
   if not is_match and ui.is_pressed(:tab, help: "skip score") { app.skip_score() }
   if ui.is_pressed(:escape, help: if is_match { "end match" } else { "end round" }) {
     app.stop_round()
@@ -104,7 +105,7 @@ fn counting(play: Play, dart: Dart) {
 }
 
 fn waiting(play: Play, score: rules.Score) {
-  turn = play.opponent?.last_turn else panic("she waits only once the opponent has thrown")
+  turn = play.round.opponent()?.last_turn else panic("she waits only once the opponent has thrown")
   ui.column(height: :fixed(scoreboard_rows), () => {
     score_and_averages(play, score)
     ui.label("You're on {score}.", style: look.muted)
@@ -132,7 +133,7 @@ fn leg_over(play: Play, last: Dart) {
     if next is none {
       thrown = play.round.darts.count(dart => dart.leg == last.leg)
       ui.label("Game shot! Out in {thrown.with_noun("dart", "darts")}.", style: look.accent)
-      if play.match_result() is some(:won) { ui.label("You win.", style: look.accent) }
+      if play.round.match_result() is some(:won) { ui.label("You win.", style: look.accent) }
     } else {
       ui.label("That ends the turn.", style: look.strong)
     }
@@ -158,7 +159,7 @@ const score_columns = 14
 fn score_and_averages(play: Play, score: Size) {
   ui.row(() => {
     ui.column(width: :fixed(score_columns), () => large_number(score))
-    if play.tallies() is some(tallies) {
+    if play.round.tallies() is some(tallies) {
       ui.column(() => {
         ui.label("3-dart average", style: look.muted)
         ui.label("You      {look.average_text(tallies.hers).pad_start(5)}")

@@ -1,10 +1,14 @@
 // One round of training. For each dart she picks a target, sees where it lands and says what
-// remains. There are no ports here, so the caller throws the dart and says what time it is.
+// remains. There are no ports here, so the caller throws her dart and says what time it is.
+part match_play
+
+import random { Rng }
 import ./board { Bed }
 import ./entry { Count }
 import ./geometry { Point }
+import ./opponent { Opponent }
 import ./rules { Position, Score }
-import ./scoring { Tally, Turn }
+import ./scoring { Tallies, Tally, Turn }
 
 pub data Answer { count: Count, is_right: Bool }
 
@@ -28,12 +32,8 @@ pub fn Dart.is_checkout(self) -> Bool { @position.after(@hit) is none }
 pub data OpenQuestion { position: Position, aim_time: Duration, used_hint: Bool }
 
 // Practice plays each score until it's checked out, and a drill only to the end of the turn. A
-// match is one score, which she plays a turn at a time.
-pub table Kind | title: Str {
-  practice     | "Practice"
-  drill        | "Drill"
-  match_play   | "Match"
-}
+// match is one score, which she and the opponent play a turn at a time.
+pub type Kind = practice | drill | match_play(Opponent)
 
 // She's `waiting`, on her score, while it's the opponent's turn.
 pub type Phase = aiming(Position) | counting(Dart) | waiting(Score) | leg_over | round_over
@@ -51,18 +51,8 @@ pub type Round {
   asked_at: MonotonicTime,
 }
 
-pub fn Round.new(kind: Kind, take starts: Starts, now: MonotonicTime) -> Round {
+pub fn Round.new(take kind: Kind, take starts: Starts, now: MonotonicTime) -> Round {
   Round { kind, phase: :aiming(starts[0]), starts, asked_at: now }
-}
-
-// A match begins with her waiting, whoever is to throw first.
-pub fn Round.new_match(score: Score, now: MonotonicTime) -> Round {
-  Round {
-    kind: :match_play,
-    phase: :waiting(score),
-    starts: [rules.new_turn(score)],
-    asked_at: now,
-  }
 }
 
 // After a bust, the restored score is as right as calling the bust, since it's what remains.
@@ -97,7 +87,7 @@ pub fn Round.throw(edit self, target: Bed, landing: Point, now: MonotonicTime) {
     and @asked_at == now
 
   // Her figures don't change before she has counted it, so they can't give the answer away.
-  claim if @kind is :match_play { @tally() == old @tally() }
+  claim if @kind is :match_play(_) { @tally() == old @tally() }
   claim @counted_turn() == old @counted_turn()
 
   :aiming(position) = @phase else panic("no target was asked for")
@@ -138,7 +128,7 @@ pub fn Round.answer(edit self, count: Count, now: MonotonicTime) {
         and (@kind is :practice or next.darts < 3)
         and @asked_at == now
     } else if @phase is :waiting(score) {
-      @kind is :match_play and dart.position.after(dart.hit) == rules.new_turn(score)
+      @kind is :match_play(_) and dart.position.after(dart.hit) == rules.new_turn(score)
     } else {
       @phase is :leg_over
         and (dart.position.after(dart.hit) is none
@@ -155,20 +145,16 @@ pub fn Round.answer(edit self, count: Count, now: MonotonicTime) {
     _ if is_same_turn => :aiming(next)
     :practice => :aiming(next)
     :drill => :leg_over
-    :match_play => :waiting(next.score)
+    :match_play(_) => :waiting(next.score)
   }
 
   @enter(phase, now)
 }
 
-// Her clock starts only now, however long she has looked at the opponent's turn.
-pub fn Round.begin_turn(edit self, is_under_pressure: Bool, now: MonotonicTime) {
-  claim old @phase is :waiting(waited_on)
-    and @phase == :aiming(rules.new_turn(waited_on, is_under_pressure))
-    and @asked_at == now
-
-  :waiting(score) = @phase else panic("she isn't waiting for her turn")
-  @enter(:aiming(rules.new_turn(score, is_under_pressure)), now)
+// Leaves a pause, which follows a finished score or the opponent's turn.
+pub fn Round.move_on(edit self, now: MonotonicTime) {
+  if @phase is not :waiting(_) { return @next_leg(now) }
+  if @match_result() is some(:lost) { @stop(now) } else { @begin_her_turn(now) }
 }
 
 // Moves on to the next starting score, whether or not this one was finished.
@@ -225,37 +211,6 @@ fn Round.position(self) -> Position? {
 
 // Whether she's in the middle of a turn that's under pressure.
 pub fn Round.is_under_pressure(self) -> Bool { @position()?.is_under_pressure else false }
-
-// The turn of a match that she's in or has just ended. It leaves out a dart that she has yet to
-// count, which could give the answer away, so it's none until she has counted the turn's first.
-pub fn Round.counted_turn(self) -> Turn? {
-  if @kind is not :match_play or @position()?.darts == rules.darts_per_turn { return none }
-  last = try @darts.last()
-  thrown = rules.darts_per_turn - last.position.darts + 1
-  Turn {
-    start: last.position.turn_start,
-    hits: @darts.last_items(thrown).map(dart => dart.hit),
-    outcome: rules.outcome(last.position.score, last.hit),
-  }
-}
-
-// Her points and darts in a match. This too leaves out a dart that she has yet to count.
-pub fn Round.tally(self) -> Tally {
-  require @kind is :match_play
-
-  // It has every dart, and all that has come off her real score, whatever she typed. A bust gives
-  // back all of its turn.
-  claim result.darts == @darts.size
-  claim @starts[0].turn_start - result.points == match @darts.last() {
-    some(dart) if rules.is_bust(dart.position.score, dart.hit) => dart.position.turn_start
-    some(dart) => dart.position.score - board.worth(dart.hit)
-    none => @starts[0].turn_start
-  }
-
-  last = @darts.last() else return Tally {}
-  left = last.position.after(last.hit)?.score else 0
-  Tally { points: @starts[0].turn_start - left, darts: @darts.size }
-}
 
 // The dart that was thrown last for the current starting score, counted or not.
 pub fn Round.latest_dart(self) -> Dart? {

@@ -6,7 +6,7 @@ import ../helpers { owed, wait }
 import ../preferences { Preferences }
 import ../round
 import ../rules { Position }
-import ./driver { Trainer, escape }
+import ./driver { Trainer, escape, match_against }
 import ./lapses { draw_lapse, play_dart }
 import ./reading { shows_position }
 
@@ -47,7 +47,7 @@ test "a score that's skipped before its dart isn't held against the next" {
 
 test "a miscount far from a finish starts an ordinary drill" {
   position = Position { turn_start: 497, score: 437, darts: 2 }
-  var trainer = Trainer.new().at(position, :match_play, opponent_score: 301)
+  var trainer = Trainer.new().at(position, match_against(301))
   _ = trainer.press("t20\r999\r")
   trainer.restart()
   expect trainer.press("d").contains("Drill 1 of 1") and trainer.position() == position
@@ -72,11 +72,12 @@ fn Trainer.leave_question(edit self, way: WayOut) {
 }
 
 test "a score is drilled exactly when she hesitated, however she leaves the question" {
-  (kind, coach) = (each(round.Kind.all), Coach.new(9, :double(16)))
+  kind = each(round.Kind.practice, :drill, match_against(40))
+  coach = Coach.new(9, :double(16))
   position = Position { turn_start: 61, score: 61, darts: each(1, 2, 3) }
   for question in entry.Question.all {
     // Tab doesn't leave a question in a match.
-    for way in WayOut.all.filter(way => not (way is :skip and kind is :match_play)) {
+    for way in WayOut.all.filter(way => not (way is :skip and kind is :match_play(..))) {
       for (time, uses_hint) in [(4990ms, false), (5010ms, false), (1h, false), (1s, true)] {
         var trainer = Trainer.new().at(position, kind, coach)
         if uses_hint { _ = trainer.press("?") }

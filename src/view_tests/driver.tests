@@ -50,25 +50,13 @@ pub fn Trainer.after(take self, keys: Str) -> Trainer {
 
 // Jumps into a round that only luck would lead to. The coach follows her preferences, but making
 // one is slow, so a test with many scenes passes its own.
-pub fn Trainer.playing(
-  take self,
-  take played: Round,
-  coach: Coach? = none,
-  opponent_score: rules.Score = 40,
-) -> Trainer {
+pub fn Trainer.playing(take self, take played: Round, coach: Coach? = none) -> Trainer {
   chosen = @app.preferences
   highest = max(played.starts[0].turn_start, rules.highest_finish)
-  opponent: Opponent? = if played.kind is :match_play {
-    Opponent.new(7, opponent_score)
-  } else {
-    none
-  }
-
   @app.screen = :play(Play {
     round: played,
     coach: coach else Coach.new(chosen.accuracy, chosen.favorite, highest),
     entry: Entry.new(),
-    opponent,
   })
 
   self
@@ -78,12 +66,14 @@ pub fn Trainer.playing(
 pub fn Trainer.at(
   take self,
   position: Position,
-  kind: round.Kind = :practice,
+  take kind: round.Kind = :practice,
   coach: Coach? = none,
-  opponent_score: rules.Score = 40,
 ) -> Trainer {
-  @playing(Round.new(kind, [position], Clock.monotonic()), coach, opponent_score)
+  @playing(Round.new(kind, [position], Clock.monotonic()), coach)
 }
+
+// A match in which the opponent, at accuracy 7, is on this score.
+pub fn match_against(score: rules.Score) -> round.Kind { :match_play(Opponent.new(7, score)) }
 
 // Starts the program again, with only what it saves.
 pub fn Trainer.restart(edit self, seed: Int = 1) { @app = App.new(@app.progress(), seed) }
@@ -117,7 +107,7 @@ pub fn Trainer.play(self) -> read Play {
   play
 }
 
-pub fn Trainer.round(self) -> Round { @play().round }
+pub fn Trainer.round(self) -> read Round { @play().round }
 
 pub fn Trainer.position(self) -> Position {
   :aiming(position) = @round().phase else panic("no target is asked for")
@@ -126,7 +116,9 @@ pub fn Trainer.position(self) -> Position {
 
 pub fn Trainer.dart(self) -> Dart { @round().latest_dart() else panic("no dart was thrown") }
 
-pub fn Trainer.opponent(self) -> Opponent { @play().opponent else panic("this isn't a match") }
+pub fn Trainer.opponent(self) -> Opponent {
+  @play().round.opponent() else panic("this isn't a match")
+}
 
 // Returns the keys for the right count, worked out from the spec's words.
 pub fn Trainer.right_count(self) -> Text {

@@ -3,12 +3,12 @@ import ../board
 import ../helpers { pressed }
 import ../preferences { Preferences }
 import ../rules { Position }
-import ./driver { Trainer, escape }
+import ./driver { Trainer, escape, match_against }
 import ./reading { turn_line }
 
 test "the longest lines of a match and its review fit 80 by 24" {
   position = pressed(Position { turn_start: 170, score: 110, darts: 2 })
-  var trainer = Trainer.new().at(position, :match_play, opponent_score: 100)
+  var trainer = Trainer.new().at(position, match_against(100))
   trainer.hit(:single(1), aimed_at: board.Bed.bull)
   for keys in ["-999\r?x\r", "b\r-999\r", escape, escape] {
     expect not trainer.press(keys).contains("…")
@@ -20,8 +20,7 @@ test "the longest lines of a match and its review fit 80 by 24" {
 }
 
 test "each account of a bust fits below the line for her turn" {
-  var trainer =
-    Trainer.new().at(rules.new_turn(each(179, 180, 181)), :match_play, opponent_score: 301)
+  var trainer = Trainer.new().at(rules.new_turn(each(179, 180, 181)), match_against(301))
   screen = trainer.score([:treble(20), :treble(20), :treble(20)])
   expect turn_line(screen) == "T20 T20 T20: bust" and not screen.contains("…")
   expect screen.contains("back to 1")

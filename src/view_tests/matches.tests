@@ -5,7 +5,7 @@ import ../board
 import ../helpers { owed, wait }
 import ../preferences { Preferences }
 import ../rules { Position }
-import ./driver { Trainer, escape, three_misses }
+import ./driver { Trainer, escape, match_against, three_misses }
 import ./reading { figures, panel_lines, shows_position }
 
 test "she throws first in her first match, and the opponent in the next" {
@@ -41,7 +41,7 @@ test "she throws first in her first match, and the opponent in the next" {
 }
 
 test "Tab does nothing in a match" {
-  var trainer = Trainer.new().at(rules.new_turn(40), :match_play, opponent_score: 100)
+  var trainer = Trainer.new().at(rules.new_turn(40), match_against(100))
   for keys in ["?d2", "\x7f\x7f1\r3"] {
     before = trainer.cells_after(keys)
     _ = wait(1m)
@@ -51,14 +51,14 @@ test "Tab does nothing in a match" {
 }
 
 test "her bust ends her turn, and the opponent throws" {
-  var trainer = Trainer.new().at(rules.new_turn(181), :match_play, opponent_score: 301)
+  var trainer = Trainer.new().at(rules.new_turn(181), match_against(301))
   screen = trainer.score([:treble(20), :treble(20), :treble(20)])
   expect screen.contains("back to 181.") and screen.contains("The opponent was on 301.")
   expect shows_position(trainer.press("\r"), rules.new_turn(181))
 }
 
 test "the opponent busts as she would, and wins by checking out first" {
-  var trainer = Trainer.new().at(rules.new_turn(100), :match_play, opponent_score: 32)
+  var trainer = Trainer.new().at(rules.new_turn(100), match_against(32))
   trainer.make_opponent_hit([:single(16), :single(8), :single(13)])
   bust = trainer.score(three_misses)
   expect bust.contains("It hit 16 8 13: bust.") and bust.contains("Bust: it's back on 32.")
@@ -74,7 +74,7 @@ test "the opponent busts as she would, and wins by checking out first" {
 }
 
 test "she wins by checking out first, and the opponent throws no more" {
-  var trainer = Trainer.new().at(rules.new_turn(52), :match_play, opponent_score: 32)
+  var trainer = Trainer.new().at(rules.new_turn(52), match_against(32))
   _ = trainer.score([:single(20)])
   trainer.hit(:double(16))
   expect not trainer.press("").contains("win")

@@ -2,7 +2,7 @@
 import ../board
 import ../helpers { wait }
 import ../rules
-import ./driver { Trainer, escape, three_misses, up }
+import ./driver { Trainer, escape, match_against, three_misses, up }
 import ./reading { shows_position }
 
 // The screens that wait for her to move on, and that a target's prompt follows.
@@ -41,7 +41,7 @@ test "Tab moves on between scores, and drops what she has typed" {
 }
 
 test "a target that she types during the opponent's turn throws no dart" {
-  var trainer = Trainer.new().at(rules.new_turn(301), :match_play, opponent_score: 301)
+  var trainer = Trainer.new().at(rules.new_turn(301), match_against(301))
   shown = trainer.score(three_misses)
   expect shown.contains("The opponent was on 301.") and trainer.press("t 20") == shown
   resumed = trainer.press("\r")

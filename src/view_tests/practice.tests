@@ -4,7 +4,7 @@ import ../board
 import ../preferences { Preferences }
 import ../round
 import ../rules { Position }
-import ./driver { Trainer, down, escape, right }
+import ./driver { Trainer, down, escape, match_against, right }
 import ./reading { large_digits, shows_position }
 
 test "a round is five scores, each played to its checkout" {
@@ -105,7 +105,8 @@ test "the screen doesn't give away what remains" {
 // throw.
 test "no cell or color gives away a bust, a checkout or what remains" {
   darts: rules.Darts = each(1, 2, 3)
-  (kind, coach) = (each(round.Kind.all), Coach.new(10, :double(16)))
+  kind = each(round.Kind.practice, :drill, match_against(40))
+  coach = Coach.new(10, :double(16))
   var outcomes = List<rules.Outcome>()
   for seed, target in ["t20\r", "d16\r", "d20\r", "d1\r", "19\r", "25\r", "b\r"] {
     var far =

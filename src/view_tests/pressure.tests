@@ -2,16 +2,17 @@
 import ../advice { Coach }
 import ../board
 import ../helpers { on, owed, pressed }
+import ../opponent { Opponent }
 import ../round { Round }
 import ../rules { Position }
 import ./driver { Trainer, escape }
 import ./reading { figures, panel_lines }
 
 // Begins her turn in a match, and lets the program decide whether it's under pressure.
-fn Trainer.facing(take self, score: rules.Score, opponent_score: rules.Score) -> Trainer {
-  var trainer = @playing(Round.new_match(score, Clock.monotonic()), opponent_score: opponent_score)
-  trainer.app.confirm()
-  trainer
+fn her_turn(score: rules.Score, opponent_score: rules.Score) -> Round {
+  var played = Round.new_match(score, Opponent.new(7, opponent_score), Clock.monotonic())
+  played.begin_her_turn(Clock.monotonic())
+  played
 }
 
 test "her turn is under pressure when the opponent is likely to check out" {
@@ -20,7 +21,7 @@ test "her turn is under pressure when the opponent is likely to check out" {
     (70, false, "D19 D16"),
     (100, false, "D19 D16"),
   ] {
-    var trainer = Trainer.new().facing(90, opponent_score)
+    var trainer = Trainer.new().playing(her_turn(90, opponent_score))
     expect trainer.press("").contains("Under pressure") == is_pressed
     _ = trainer.score([:single(20)])
     screen = trainer.press("?")
@@ -30,7 +31,7 @@ test "her turn is under pressure when the opponent is likely to check out" {
 }
 
 test "a score that she can't finish is advised and drilled as usual, though she's under pressure" {
-  var trainer = Trainer.new().facing(119, 32)
+  var trainer = Trainer.new().playing(her_turn(119, 32))
   _ = trainer.score([:single(20)])
   screen = trainer.press("?")
   expect screen.contains("Under pressure") and screen.contains("Try T19 10, leaving 32.")
@@ -85,7 +86,7 @@ test "the details of a pressure dart follow the pressure advice" {
 }
 
 test "a hint under pressure starts a drill of its own, beside the ordinary one" {
-  var trainer = Trainer.new(drills: [on(70, 2)]).facing(90, 32)
+  var trainer = Trainer.new(drills: [on(70, 2)]).playing(her_turn(90, 32))
   _ = trainer.score([:single(20)])
   expect panel_lines(trainer.press("?{escape}")).has("70* ▲▲ hint T20 D5 no throw")
 
@@ -124,7 +125,7 @@ test "a pressure drill is played under pressure to the end of its turn" {
 }
 
 test "a match's figures fit 80 by 24, with a hint and a refusal under pressure" {
-  var trainer = Trainer.new().facing(170, 32)
+  var trainer = Trainer.new().playing(her_turn(170, 32))
   trainer.hit(:treble(20))
   screen = trainer.press("-999\r?x\r")
   expect figures(screen) == "T20: 60 | 180.0 | -" and not screen.contains("…")

@@ -1,6 +1,8 @@
+import ./advice { Coach }
 import ./helpers { examined_dart }
 import ./preferences { ScoreRange }
 import ./rules { Position }
+import ./throwing
 
 const no_finish = [159, 162, 163, 165, 166, 168, 169]
 

@@ -1,10 +1,11 @@
 // The screen on which she throws and counts.
 import extra/term_ui as ui
 import extra/tui { Run }
-import ./app { App, Play }
+import ./app { App }
 import ./board_picture
 import ./entry { Question }
 import ./look
+import ./play { Play }
 import ./round { Dart }
 import ./rules { Position }
 

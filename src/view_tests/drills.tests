@@ -77,7 +77,7 @@ test "a score is drilled exactly when she hesitated, however she leaves the ques
   position = Position { turn_start: 61, score: 61, darts: each(1, 2, 3) }
   for question in entry.Question.all {
     // Tab doesn't leave a question in a match.
-    for way in WayOut.all.filter(way => not (way is :skip and kind is :match_play(..))) {
+    for way in WayOut.all.filter(way => not (way is :skip and kind is :match_play(_))) {
       for (time, uses_hint) in [(4990ms, false), (5010ms, false), (1h, false), (1s, true)] {
         var trainer = Trainer.new().at(position, kind, coach)
         if uses_hint { _ = trainer.press("?") }

@@ -3,12 +3,12 @@ import random
 import extra/term_ui as ui
 import extra/tui
 import ../advice { Coach }
-import ../app { App, Play }
+import ../app { App }
 import ../board
-import ../entry { Entry }
 import ../geometry
 import ../helpers { middle_of }
 import ../opponent { Opponent }
+import ../play { Play }
 import ../preferences { Preferences }
 import ../progress { Progress }
 import ../round { Dart, Round }
@@ -56,7 +56,6 @@ pub fn Trainer.playing(take self, take played: Round, coach: Coach? = none) -> T
   @app.screen = :play(Play {
     round: played,
     coach: coach else Coach.new(chosen.accuracy, chosen.favorite, highest),
-    entry: Entry.new(),
   })
 
   self

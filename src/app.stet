@@ -66,32 +66,20 @@ fn App.start(edit self, take kind: round.Kind, take starts: round.Starts) {
   @screen = :play(Play { round: Round.new(kind, starts, Clock.monotonic()), coach })
 }
 
-// Answers the question with what has been typed, or moves on from a finished score or the
-// opponent's turn.
 pub fn App.confirm(edit self) {
   if edit @screen is :play(play) { play.confirm(edit @rng, Clock.monotonic()) }
   @follow_round()
 }
 
-// Space confirms too, but never refuses or drops what she has begun, or the keys after it would be
-// read as the whole answer.
 pub fn App.press_space(edit self) {
-  :play(play) = edit @screen else return
-  match play.round.question() {
-    some(question) if play.entry.is_unfinished(question) => play.entry.type_space(question)
-    none if not play.entry.is_empty() => {}
-    else => @confirm()
-  }
+  if edit @screen is :play(play) { play.press_space(edit @rng, Clock.monotonic()) }
+  @follow_round()
 }
 
 pub fn App.skip_score(edit self) {
   now = Clock.monotonic()
   @record_if_stumped(now)
-  if edit @screen is :play(play) {
-    play.round.next_leg(now)
-    play.clear_entry()
-  }
-
+  if edit @screen is :play(play) { play.skip_score(now) }
   @follow_round()
 }
 

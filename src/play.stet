@@ -15,16 +15,18 @@ pub data Play {
   coach: Coach,
   entry: Entry = Entry.new(),
   is_entry_refused: Bool = false,
+  // Whether she has typed a letter or a digit during a pause, which may be the start of a target.
+  has_begun_too_early: Bool = false,
   // For the review, in the order of play.
   rows: List<Row> = [],
 }
 
-// Where nothing is asked, a letter or a digit may begin a target that's too early. It's kept,
-// unseen, until she moves on, so that Space can tell.
 pub fn Play.type_key(edit self, key: Char) {
-  @is_entry_refused = false
-  if @round.question() is not none or unicode.is_letter(key) or unicode.is_digit(key) {
+  if @round.question() is not none {
     @entry.type_key(key)
+    @is_entry_refused = false
+  } else if unicode.is_letter(key) or unicode.is_digit(key) {
+    @has_begun_too_early = true
   }
 }
 
@@ -32,8 +34,27 @@ pub fn Play.erase_key(edit self) {
   if @round.question() is some(question) { @entry.erase(question) }
 }
 
-pub fn Play.clear_entry(edit self) { (@entry, @is_entry_refused) = (Entry.new(), false) }
+// Space confirms as Enter does, but never refuses or drops what she has begun, or the keys after it
+// would be read as the whole answer.
+pub fn Play.press_space(edit self, edit rng: Rng, now: MonotonicTime) {
+  if @round.question() is some(question) and @entry.is_unfinished(question) {
+    @entry.type_space(question)
+  } else if not @has_begun_too_early {
+    @confirm(edit rng, now)
+  }
+}
 
+pub fn Play.skip_score(edit self, now: MonotonicTime) {
+  @round.next_leg(now)
+  @clear_typing()
+}
+
+fn Play.clear_typing(edit self) {
+  (@entry, @is_entry_refused, @has_begun_too_early) = (Entry.new(), false, false)
+}
+
+// Answers the question with what has been typed, or moves on from a finished score or the
+// opponent's turn.
 pub fn Play.confirm(edit self, edit rng: Rng, now: MonotonicTime) {
   // The opponent takes one whole turn when she has counted the last dart of hers, and at no other
   // time. Her score is what her own dart left.
@@ -61,7 +82,7 @@ pub fn Play.confirm(edit self, edit rng: Rng, now: MonotonicTime) {
   claim identical(@rows, old @rows) and identical(@coach, old @coach)
 
   typed = @entry
-  @clear_entry()
+  @clear_typing()
   question = @round.question() else return @round.move_on(now)
   match question {
     :target => match typed.target() {

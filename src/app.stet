@@ -102,9 +102,9 @@ fn App.record_if_stumped(edit self, now: MonotonicTime) {
   }
 
   :play(play) = edit @screen else return
-  question = play.round.stumped_at(now, @preferences.time_limit()) else return
-  @drills.restart(question.position)
-  play.rows.push(:no_throw(review.advise(question, play.coach)))
+  aim = play.round.stumped_at(now, @preferences.time_limit()) else return
+  @drills.restart(aim.position)
+  play.rows.push(:no_throw(review.advise(aim, play.coach)))
 }
 
 // Examines the darts that the round has added, and opens the review if it's over.

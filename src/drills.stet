@@ -58,12 +58,13 @@ spec fn darts_owed(queue: [Drill], position: Position) -> Int {
 pub fn Drills.record(edit self, finding: Finding) {
   // A score that made her hesitate will be drilled.
   claim if finding.has_hesitated() or finding.dart.answer?.is_right == false {
-    @queue.last() == some(Drill { position: as_drilled(finding.dart.position), repeats_left: 2 })
+    @queue.last()
+      == some(Drill { position: as_drilled(finding.dart.aim.position), repeats_left: 2 })
   }
 
   // No drill is lost, unless this dart played it fluently.
   claim every drill in old @queue {
-    played = finding.dart.position
+    played = finding.dart.aim.position
     if is_drill_for(drill, played) {
       finding.is_fluent() or (@queue.last() is some(kept) and kept.position == as_drilled(played))
     } else {
@@ -72,8 +73,8 @@ pub fn Drills.record(edit self, finding: Finding) {
   }
 
   // A stumble needs two fluent darts, each of them counts once, and no other dart counts at all.
-  spec owed_before = darts_owed(old @queue, finding.dart.position)
-  claim darts_owed(@queue, finding.dart.position)
+  spec owed_before = darts_owed(old @queue, finding.dart.aim.position)
+  claim darts_owed(@queue, finding.dart.aim.position)
     == if finding.has_hesitated() or finding.dart.answer?.is_right == false {
       2
     } else if finding.is_fluent() {
@@ -83,13 +84,13 @@ pub fn Drills.record(edit self, finding: Finding) {
     }
 
   // The other drills stay as they were and in their order, and only this one may follow them.
-  spec others = (old @queue).filter(drill => not is_drill_for(drill, finding.dart.position))
+  spec others = (old @queue).filter(drill => not is_drill_for(drill, finding.dart.aim.position))
   claim @queue.first_items(others.size) == others and @queue.size <= others.size + 1
   claim if @queue.get(others.size) is some(added) {
-    added.position == as_drilled(finding.dart.position)
+    added.position == as_drilled(finding.dart.aim.position)
   }
 
-  position = finding.dart.position
+  position = finding.dart.aim.position
   owed: Int = @queue.first_where(drill => drill.covers(position))?.repeats_left else 0
   @queue.retain(drill => not drill.covers(position))
   repeats_left = if finding.has_hesitated() or finding.is_miscounted() {
@@ -121,11 +122,11 @@ pub fn lasts_two_darts(
   second: Finding,
 ) -> Bool {
   require stumble.has_hesitated() or stumble.dart.answer?.is_right == false
-  require first.is_fluent() and first.dart.position == stumble.dart.position
-  require second.is_fluent() and second.dart.position == stumble.dart.position
+  require first.is_fluent() and first.dart.aim.position == stumble.dart.aim.position
+  require second.is_fluent() and second.dart.aim.position == stumble.dart.aim.position
   claim result
 
-  position = stumble.dart.position
+  position = stumble.dart.aim.position
   drills.record(stumble)
   drills.record(first)
   drilled = Position { ..position, is_under_pressure: position.is_pressure_dart() }
@@ -146,13 +147,13 @@ pub fn after_aiming_at_bust(
   coach: Coach,
   time_limit: Duration,
 ) -> Drills {
-  proved require rules.is_bust(dart.position.score, dart.target)
-  spec is_slow = dart.aim_time > time_limit or dart.count_time > time_limit
-  claim darts_owed(result.queue, dart.position)
-    == if is_slow or dart.used_hint or dart.answer?.is_right == false {
+  proved require rules.is_bust(dart.aim.position.score, dart.target)
+  spec is_slow = dart.aim.time > time_limit or dart.count_time > time_limit
+  claim darts_owed(result.queue, dart.aim.position)
+    == if is_slow or dart.aim.used_hint or dart.answer?.is_right == false {
       2
     } else {
-      darts_owed(old drills.queue, dart.position)
+      darts_owed(old drills.queue, dart.aim.position)
     }
 
   drills.record(review.examine(dart, coach, time_limit))

@@ -66,12 +66,12 @@ pub fn count_text(count: Count) -> Text {
 
 // The sum that she had to do, and what the rules make of it.
 pub fn working(dart: Dart) -> Text {
-  (score, points) = (dart.position.score, dart.hit.points())
+  (score, points) = (dart.aim.position.score, dart.hit.points())
   sum = "{score} - {points} = {score - points}"
   match rules.outcome(score, dart.hit) {
     :leaves(_) => "{sum}."
     :checked_out => "{sum}, on a double."
-    :bust(reason) => "{sum}, {bust_text(reason)}. Bust: back to {dart.position.turn_start}."
+    :bust(reason) => "{sum}, {bust_text(reason)}. Bust: back to {dart.aim.position.turn_start}."
   }
 }
 

@@ -50,7 +50,7 @@ pub fn Round.match_result(self) -> MatchResult? {
       and faced.score is not none
       and @darts.last() is some(last)
       and board.counts_double(last.hit)
-      and board.worth(last.hit) == last.position.score)
+      and board.worth(last.hit) == last.aim.position.score)
 
   rival = try @opponent()
   if rival.score is none { return :lost }
@@ -62,11 +62,11 @@ pub fn Round.match_result(self) -> MatchResult? {
 pub fn Round.counted_turn(self) -> Turn? {
   if @kind is not :match_play(_) or @position()?.darts == rules.darts_per_turn { return none }
   last = try @darts.last()
-  thrown = rules.darts_per_turn - last.position.darts + 1
+  thrown = rules.darts_per_turn - last.aim.position.darts + 1
   Turn {
-    start: last.position.turn_start,
+    start: last.aim.position.turn_start,
     hits: @darts.last_items(thrown).map(dart => dart.hit),
-    outcome: rules.outcome(last.position.score, last.hit),
+    outcome: rules.outcome(last.aim.position.score, last.hit),
   }
 }
 
@@ -84,12 +84,12 @@ fn Round.tally(self) -> Tally {
   // back all of its turn.
   claim result.darts == @darts.size
   claim @starts[0].turn_start - result.points == match @darts.last() {
-    some(dart) if rules.is_bust(dart.position.score, dart.hit) => dart.position.turn_start
-    some(dart) => dart.position.score - board.worth(dart.hit)
+    some(dart) if rules.is_bust(dart.aim.position.score, dart.hit) => dart.aim.position.turn_start
+    some(dart) => dart.aim.position.score - board.worth(dart.hit)
     none => @starts[0].turn_start
   }
 
   last = @darts.last() else return Tally {}
-  left = last.position.after(last.hit)?.score else 0
+  left = last.aim.position.after(last.hit)?.score else 0
   Tally { points: @starts[0].turn_start - left, darts: @darts.size }
 }

@@ -62,7 +62,7 @@ pub fn Play.confirm(edit self, edit rng: Rng, now: MonotonicTime) {
     @round.kind is :match_play(after)
       and if old @round.phase is :counting(dart) and @round.phase is :waiting(score) {
         opponent.has_taken_one_turn(before, after)
-          and dart.position.after(dart.hit) == rules.new_turn(score)
+          and dart.aim.position.after(dart.hit) == rules.new_turn(score)
           and @round.darts.size == old @round.darts.size + 1
       } else {
         identical(after, before)

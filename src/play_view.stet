@@ -94,7 +94,7 @@ fn aiming(play: Play, position: Position) {
 
 // Nothing here may depend on the dart's outcome, or it would give the answer away.
 fn counting(play: Play, dart: Dart) {
-  scoreboard(play, dart.position, dart.position.darts - 1)
+  scoreboard(play, dart.aim.position, dart.aim.position.darts - 1)
   message_area(play, () => {
     ui.label("You aimed at {dart.target.label()}.")
     landed = if dart.hit is :miss { "It missed the board." } else { "It hit {dart.hit.label()}." }
@@ -127,7 +127,7 @@ fn waiting(play: Play, score: rules.Score) {
 }
 
 fn leg_over(play: Play, last: Dart) {
-  next = last.position.after(last.hit)
+  next = last.aim.position.after(last.hit)
   ui.column(height: :fixed(scoreboard_rows), () => score_and_averages(play, next?.score else 0))
   message_area(play, () => marking(last))
   ui.column(() => {

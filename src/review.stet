@@ -1,7 +1,7 @@
 // Compares each dart of a round with the advice, and notes where she hesitated.
 import ./advice { Coach, Route, Verdict }
 import ./board { Bed }
-import ./round { Dart, OpenQuestion }
+import ./round { Dart, Aim }
 import ./rules { Position }
 import ./throwing { Chance }
 
@@ -22,7 +22,7 @@ pub data Finding {
 }
 
 // A target question that she hesitated over, and then left.
-pub data NoThrow { question: OpenQuestion, advised: Choice, strays: List<Stray> }
+pub data NoThrow { aim: Aim, advised: Choice, strays: List<Stray> }
 
 pub type Row = thrown(Finding) | no_throw(NoThrow)
 
@@ -40,25 +40,25 @@ spec fn is_teachable_advice(position: Position, advised: Choice, strays: [Stray]
 
 pub fn examine(dart: Dart, coach: Coach, time_limit: Duration) -> Finding {
   claim identical(result.dart, dart)
-  claim identical(result.verdict, coach.judge(dart.position, dart.target))
+  claim identical(result.verdict, coach.judge(dart.aim.position, dart.target))
   claim result.has_hesitated()
-    == (dart.used_hint or dart.aim_time > time_limit or dart.count_time > time_limit)
+    == (dart.aim.used_hint or dart.aim.time > time_limit or dart.count_time > time_limit)
 
   // A target that would bust is never among her good targets, wherever the dart landed.
-  claim if result.is_well_chosen() { not rules.is_bust(dart.position.score, dart.target) }
+  claim if result.is_well_chosen() { not rules.is_bust(dart.aim.position.score, dart.target) }
 
   // The routes in the review begin with her target and the advised one, and the advised route
   // finishes whenever any can.
   claim result.chosen.route[0] == dart.target
-    and result.advised.route[0] == coach.route(dart.position)[0]
-  claim result.advised.route.size <= dart.position.darts
-  claim if rules.can_finish(dart.position.score, dart.position.darts) {
-    advice.is_finish(dart.position.score, result.advised.route)
+    and result.advised.route[0] == coach.route(dart.aim.position)[0]
+  claim result.advised.route.size <= dart.aim.position.darts
+  claim if rules.can_finish(dart.aim.position.score, dart.aim.position.darts) {
+    advice.is_finish(dart.aim.position.score, result.advised.route)
   }
 
-  claim is_teachable_advice(dart.position, result.advised, result.strays)
+  claim is_teachable_advice(dart.aim.position, result.advised, result.strays)
 
-  position = dart.position
+  position = dart.aim.position
   advised = coach.route(position)[0]
   Finding {
     dart,
@@ -66,26 +66,26 @@ pub fn examine(dart: Dart, coach: Coach, time_limit: Duration) -> Finding {
     chosen: choice(coach, position, dart.target),
     advised: choice(coach, position, advised),
     strays: likely_strays(coach, position, advised),
-    is_slow_aim: dart.aim_time > time_limit,
+    is_slow_aim: dart.aim.time > time_limit,
     is_slow_count: dart.count_time > time_limit,
   }
 }
 
-pub fn advise(question: OpenQuestion, coach: Coach) -> NoThrow {
-  claim result.question == question
+pub fn advise(aim: Aim, coach: Coach) -> NoThrow {
+  claim result.aim == aim
 
   // She sees the route that a hint gives, which finishes whenever any can.
-  claim result.advised.route == coach.route(question.position)
-  claim if rules.can_finish(question.position.score, question.position.darts) {
-    advice.is_finish(question.position.score, result.advised.route)
+  claim result.advised.route == coach.route(aim.position)
+  claim if rules.can_finish(aim.position.score, aim.position.darts) {
+    advice.is_finish(aim.position.score, result.advised.route)
   }
 
-  claim is_teachable_advice(question.position, result.advised, result.strays)
+  claim is_teachable_advice(aim.position, result.advised, result.strays)
 
-  position = question.position
+  position = aim.position
   advised = coach.route(position)[0]
   NoThrow {
-    question,
+    aim,
     advised: choice(coach, position, advised),
     strays: likely_strays(coach, position, advised),
   }
@@ -108,7 +108,7 @@ fn stray(coach: Coach, position: Position, chance: Chance) -> Stray {
   Stray { chance, replan: position.later_in_turn(chance.hit).map(next => coach.route(next)) }
 }
 
-pub fn Finding.has_hesitated(self) -> Bool { @is_slow_aim or @is_slow_count or @dart.used_hint }
+pub fn Finding.has_hesitated(self) -> Bool { @is_slow_aim or @is_slow_count or @dart.aim.used_hint }
 pub fn Finding.is_well_chosen(self) -> Bool { @verdict is :advised | :as_good }
 pub fn Finding.is_well_counted(self) -> Bool { @dart.answer is some(answer) and answer.is_right }
 pub fn Finding.is_miscounted(self) -> Bool { @dart.answer is some(answer) and not answer.is_right }
@@ -127,8 +127,8 @@ pub fn Row.finding(self) -> read Finding? {
 
 pub fn Row.position(self) -> Position {
   match self {
-    :thrown(finding) => finding.dart.position
-    :no_throw(no_throw) => no_throw.question.position
+    :thrown(finding) => finding.dart.aim.position
+    :no_throw(no_throw) => no_throw.aim.position
   }
 }
 

@@ -70,11 +70,11 @@ fn cell(row: Row, column: Column) -> (Text, Style) {
 fn dart_cell(finding: Finding, column: Column) -> (Text, Style) {
   dart = finding.dart
   match column {
-    :score => (look.marked_score(dart.position), look.strong)
-    :darts => ("▲".repeat(dart.position.darts), Style {})
+    :score => (look.marked_score(dart.aim.position), look.strong)
+    :darts => ("▲".repeat(dart.aim.position.darts), Style {})
     :aimed => (dart.target.label(), Style {})
-    :aim_time if dart.used_hint => ("hint", look.warning)
-    :aim_time => time_cell(dart.aim_time, finding.is_slow_aim)
+    :aim_time if dart.aim.used_hint => ("hint", look.warning)
+    :aim_time => time_cell(dart.aim.time, finding.is_slow_aim)
     :advised => (look.targets_text(finding.advised.route), Style {})
     :verdict => match finding.verdict {
       :advised => ("as advised", look.good)
@@ -102,12 +102,12 @@ expect chances_text(0.026, 0.034) == "less likely" and chances_text(0.024, 0.026
 expect chances_text(0.001, 0.004) == "less likely" and chances_text(0.0, 0.004) == "0% vs <1%"
 
 fn no_throw_cell(no_throw: NoThrow, column: Column) -> (Text, Style) {
-  question = no_throw.question
+  aim = no_throw.aim
   match column {
-    :score => (look.marked_score(question.position), look.strong)
-    :darts => ("▲".repeat(question.position.darts), Style {})
-    :aim_time if question.used_hint => ("hint", look.warning)
-    :aim_time => time_cell(question.aim_time, is_slow: true)
+    :score => (look.marked_score(aim.position), look.strong)
+    :darts => ("▲".repeat(aim.position.darts), Style {})
+    :aim_time if aim.used_hint => ("hint", look.warning)
+    :aim_time => time_cell(aim.time, is_slow: true)
     :advised => (look.targets_text(no_throw.advised.route), Style {})
     :verdict => ("no throw", look.warning)
     :aimed | :hit | :count | :count_time => ("", Style {})

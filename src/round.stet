@@ -10,15 +10,17 @@ import ./opponent { Opponent }
 import ./rules { Position, Score }
 import ./scoring { Tallies, Tally, Turn }
 
+// How the question "Target?" went, whether or not she then threw: where she stood, how long she
+// took and whether she asked for a hint.
+pub data Aim { position: Position, time: Duration, used_hint: Bool }
+
 pub data Answer { count: Count, is_right: Bool }
 
 pub data Dart {
   // Which of the round's starting scores it was thrown for.
   leg: Size,
-  position: Position,
+  aim: Aim,
   target: Bed,
-  aim_time: Duration,
-  used_hint: Bool,
   landing: Point,
   hit: Bed,
   // How long she had the count before her, whether she answered it or gave up.
@@ -26,10 +28,7 @@ pub data Dart {
   answer: Answer? = none,
 }
 
-pub fn Dart.is_checkout(self) -> Bool { @position.after(@hit) is none }
-
-// A target question that she hasn't answered.
-pub data OpenQuestion { position: Position, aim_time: Duration, used_hint: Bool }
+pub fn Dart.is_checkout(self) -> Bool { @aim.position.after(@hit) is none }
 
 // Practice plays each score until it's checked out, and a drill only to the end of the turn. A
 // match is one score, which she and the opponent play a turn at a time.
@@ -65,11 +64,11 @@ fn is_right(position: Position, hit: Bed, count: Count) -> Bool {
 }
 
 spec fn is_true_count(dart: Dart, count: Count) -> Bool {
-  is_bust = rules.is_bust(dart.position.score, dart.hit)
+  is_bust = rules.is_bust(dart.aim.position.score, dart.hit)
   match count {
     :bust => is_bust
-    :remains(left) if is_bust => left == dart.position.turn_start
-    :remains(left) => left + board.worth(dart.hit) == dart.position.score
+    :remains(left) if is_bust => left == dart.aim.position.turn_start
+    :remains(left) => left + board.worth(dart.hit) == dart.aim.position.score
   }
 }
 
@@ -81,26 +80,17 @@ pub fn Round.throw(edit self, target: Bed, landing: Point, now: MonotonicTime) {
   // The dart that she counts is the one that was thrown, from where she stood.
   claim @phase is :counting(thrown)
     and old @phase is :aiming(from)
-    and (thrown.position, thrown.target, thrown.hit) == (from, target, geometry.bed_at(landing))
-    and thrown.used_hint == old @shows_hint
-    and thrown.aim_time == now - old @asked_at
+    and (thrown.aim.position, thrown.target, thrown.hit) == (from, target, geometry.bed_at(landing))
+    and thrown.aim.used_hint == old @shows_hint
+    and thrown.aim.time == now - old @asked_at
     and @asked_at == now
 
   // Her figures don't change before she has counted it, so they can't give the answer away.
   claim if @kind is :match_play(_) { @tally() == old @tally() }
   claim @counted_turn() == old @counted_turn()
 
-  :aiming(position) = @phase else panic("no target was asked for")
-  dart = Dart {
-    leg: @leg,
-    position,
-    target,
-    aim_time: now - @asked_at,
-    used_hint: @shows_hint,
-    landing,
-    hit: geometry.bed_at(landing),
-  }
-
+  aim = @aim_so_far(now) else panic("no target was asked for")
+  dart = Dart { leg: @leg, aim, target, landing, hit: geometry.bed_at(landing) }
   @enter(:counting(dart), now)
 }
 
@@ -124,22 +114,22 @@ pub fn Round.answer(edit self, count: Count, now: MonotonicTime) {
   // with its turn. In a match she waits after each turn, unless she has checked out.
   claim if old @phase is :counting(dart) {
     if @phase is :aiming(next) {
-      dart.position.after(dart.hit) == some(next)
+      dart.aim.position.after(dart.hit) == some(next)
         and (@kind is :practice or next.darts < 3)
         and @asked_at == now
     } else if @phase is :waiting(score) {
-      @kind is :match_play(_) and dart.position.after(dart.hit) == rules.new_turn(score)
+      @kind is :match_play(_) and dart.aim.position.after(dart.hit) == rules.new_turn(score)
     } else {
       @phase is :leg_over
-        and (dart.position.after(dart.hit) is none
-          or (@kind is :drill and dart.position.later_in_turn(dart.hit) is none))
+        and (dart.aim.position.after(dart.hit) is none
+          or (@kind is :drill and dart.aim.position.later_in_turn(dart.hit) is none))
     }
   }
 
   :counting(dart) = @phase else panic("no count was asked for")
-  answer = Answer { count, is_right: is_right(dart.position, dart.hit, count) }
+  answer = Answer { count, is_right: is_right(dart.aim.position, dart.hit, count) }
   @darts.push(Dart { ..dart, count_time: now - @asked_at, answer })
-  next = dart.position.after(dart.hit) else return @enter(:leg_over, now)
+  next = dart.aim.position.after(dart.hit) else return @enter(:leg_over, now)
   is_same_turn = next.darts < rules.darts_per_turn
   phase: Phase = match @kind {
     _ if is_same_turn => :aiming(next)
@@ -177,15 +167,19 @@ pub fn Round.stop(edit self, now: MonotonicTime) {
   @phase = :round_over
 }
 
-// The question before her, if she has hesitated over the target and hasn't thrown yet.
-pub fn Round.stumped_at(self, now: MonotonicTime, time_limit: Duration) -> OpenQuestion? {
+// Her aim so far, if she has hesitated over the target and hasn't thrown yet.
+pub fn Round.stumped_at(self, now: MonotonicTime, time_limit: Duration) -> Aim? {
   claim (result is not none)
     == (@phase is :aiming(_) and (@shows_hint or now - @asked_at > time_limit))
   claim if result is some(open) { @phase == :aiming(open.position) }
 
+  aim = try @aim_so_far(now)
+  if aim.used_hint or aim.time > time_limit { aim } else { none }
+}
+
+fn Round.aim_so_far(self, now: MonotonicTime) -> Aim? {
   :aiming(position) = @phase else return none
-  question = OpenQuestion { position, aim_time: now - @asked_at, used_hint: @shows_hint }
-  if question.used_hint or question.aim_time > time_limit { question } else { none }
+  Aim { position, time: now - @asked_at, used_hint: @shows_hint }
 }
 
 fn Round.enter(edit self, phase: Phase, now: MonotonicTime) {
@@ -204,7 +198,7 @@ pub fn Round.question(self) -> entry.Question? {
 fn Round.position(self) -> Position? {
   match @phase {
     :aiming(position) => position
-    :counting(dart) => dart.position
+    :counting(dart) => dart.aim.position
     :waiting(_) | :leg_over | :round_over => none
   }
 }

@@ -19,7 +19,7 @@ test "a stray dart is counted, and she picks again from the real score" {
   play_dart(edit round, :single(19), :single(19), :remains(32))
   play_dart(edit round, :double(16), :double(16), :remains(0))
   expect round.phase is :leg_over and marks(round) == [false, true, true]
-  expect round.darts.all(dart => dart.aim_time == 2s and dart.count_time == 1s)
+  expect round.darts.all(dart => dart.aim.time == 2s and dart.count_time == 1s)
 }
 
 test "a bust is answered by calling it, or with the restored score" {
@@ -43,8 +43,8 @@ test "a rest between scores isn't timed, and a hint lasts for one dart" {
   expect round.latest_dart() is none
   round.ask_for_hint()
   for _ in 0..2 { play_dart(edit round, :double(16), :miss, :remains(32)) }
-  expect round.darts[1].aim_time == 2s
-  expect round.darts.map(dart => dart.used_hint) == [false, true, false]
+  expect round.darts[1].aim.time == 2s
+  expect round.darts.map(dart => dart.aim.used_hint) == [false, true, false]
 }
 
 test "a dart that's skipped before its count is kept once, with no answer" {

@@ -122,7 +122,7 @@ pub fn Trainer.opponent(self) -> Opponent {
 // Returns the keys for the right count, worked out from the spec's words.
 pub fn Trainer.right_count(self) -> Text {
   dart = @dart()
-  rest = dart.position.score - dart.hit.points()
+  rest = dart.aim.position.score - dart.hit.points()
   if rest > 1 or (rest == 0 and dart.hit is :double(_) | :bull) { "{rest}\r" } else { "b\r" }
 }
 

@@ -98,7 +98,7 @@ test "at a pause, Space moves on until she types a letter or a digit, and Enter 
 
       _ = wait(2s)
       _ = trainer.press("19\r")
-      expect trainer.dart().target == :single(19) and trainer.dart().aim_time.seconds() == 2
+      expect trainer.dart().target == :single(19) and trainer.dart().aim.time.seconds() == 2
     }
   }
 }

@@ -13,7 +13,7 @@ test "she types a target, and then what remains" {
   thrown = trainer.press("\x7f\x7f3 ")
   expect thrown.contains("What remains?") and trainer.dart().target == :single(3)
 
-  rest = trainer.dart().position.score - trainer.dart().hit.points()
+  rest = trainer.dart().aim.position.score - trainer.dart().hit.points()
   corrected = trainer.press("999\r")
   expect corrected.contains("Not 999.") and corrected.contains("= {rest}.")
   expect trainer.position().score == rest and trainer.position().darts == 2
@@ -49,7 +49,7 @@ test "the clock keeps running after a bed that isn't on the board" {
   _ = trainer.press("t21\r")
   _ = wait(3s)
   _ = trainer.press("20\r")
-  expect trainer.dart().aim_time.seconds() == 6
+  expect trainer.dart().aim.time.seconds() == 6
 }
 
 test "a wrong count isn't marked right by leaving out some of its keys" {

@@ -96,7 +96,7 @@ fn App.record_if_stumped(edit self, now: MonotonicTime) {
   claim if old @screen is :play(before) {
     @screen is :play(after) and match before.round.stumped_at(now, @preferences.time_limit()) {
       some(open) =>
-        identical(after.rows, before.rows + [Row.no_throw(review.advise(open, before.coach))])
+        identical(after.rows, before.rows + [review.advise(:no_throw(open), before.coach)])
       none => identical(after.rows, before.rows)
     }
   }
@@ -104,17 +104,17 @@ fn App.record_if_stumped(edit self, now: MonotonicTime) {
   :play(play) = edit @screen else return
   aim = play.round.stumped_at(now, @preferences.time_limit()) else return
   @drills.restart(aim.position)
-  play.rows.push(:no_throw(review.advise(aim, play.coach)))
+  play.rows.push(review.advise(:no_throw(aim), play.coach))
 }
 
 // Examines the darts that the round has added, and opens the review if it's over.
 fn App.follow_round(edit self) {
   :play(play) = edit @screen else return
-  examined = play.rows.count(row => row is :thrown(_))
+  examined = play.rows.count(row => row.attempt is :thrown(_))
   for dart in play.round.darts[examined..] {
     finding = review.examine(dart, play.coach, @preferences.time_limit())
     @drills.record(finding)
-    play.rows.push(:thrown(finding))
+    play.rows.push(review.advise(:thrown(finding), play.coach))
   }
 
   if play.round.phase is :round_over {

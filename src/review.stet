@@ -11,32 +11,22 @@ pub data Choice { route: Route, turns: F64?, finish_chance: F64 }
 // A bed that the advised dart often strays into, and the new route if the turn goes on.
 pub data Stray { chance: Chance, replan: Route? }
 
+// What the review makes of a dart that she threw.
 pub data Finding {
   dart: Dart,
   verdict: Verdict,
   chosen: Choice,
-  advised: Choice,
-  strays: List<Stray>,
   is_slow_aim: Bool,
   is_slow_count: Bool,
 }
 
-// A target question that she hesitated over, and then left.
-pub data NoThrow { aim: Aim, advised: Choice, strays: List<Stray> }
+// She either threw, or hesitated over the target and then left it.
+pub type Attempt = thrown(Finding) | no_throw(Aim)
 
-pub type Row = thrown(Finding) | no_throw(NoThrow)
+// What she did, beside the advice for where she stood.
+pub data Row { attempt: Attempt, advised: Choice, strays: List<Stray> }
 
 const strays_shown = 2
-
-// Whether a coach would teach the advised route, and each way on from a stray.
-spec fn is_teachable_advice(position: Position, advised: Choice, strays: [Stray]) -> Bool {
-  advice.is_teachable_route(position, advised.route) and every shown in strays {
-    if shown.replan is some(route) {
-      position.later_in_turn(shown.chance.hit) is some(next)
-        and advice.is_teachable_route(next, route)
-    }
-  }
-}
 
 pub fn examine(dart: Dart, coach: Coach, time_limit: Duration) -> Finding {
   claim identical(result.dart, dart)
@@ -47,47 +37,43 @@ pub fn examine(dart: Dart, coach: Coach, time_limit: Duration) -> Finding {
   // A target that would bust is never among her good targets, wherever the dart landed.
   claim if result.is_well_chosen() { not rules.is_bust(dart.aim.position.score, dart.target) }
 
-  // The routes in the review begin with her target and the advised one, and the advised route
-  // finishes whenever any can.
+  // The route that's shown as hers begins with her target.
   claim result.chosen.route[0] == dart.target
-    and result.advised.route[0] == coach.route(dart.aim.position)[0]
-  claim result.advised.route.size <= dart.aim.position.darts
-  claim if rules.can_finish(dart.aim.position.score, dart.aim.position.darts) {
-    advice.is_finish(dart.aim.position.score, result.advised.route)
-  }
 
-  claim is_teachable_advice(dart.aim.position, result.advised, result.strays)
-
-  position = dart.aim.position
-  advised = coach.route(position)[0]
   Finding {
     dart,
-    verdict: coach.judge(position, dart.target),
-    chosen: choice(coach, position, dart.target),
-    advised: choice(coach, position, advised),
-    strays: likely_strays(coach, position, advised),
+    verdict: coach.judge(dart.aim.position, dart.target),
+    chosen: choice(coach, dart.aim.position, dart.target),
     is_slow_aim: dart.aim.time > time_limit,
     is_slow_count: dart.count_time > time_limit,
   }
 }
 
-pub fn advise(aim: Aim, coach: Coach) -> NoThrow {
-  claim result.aim == aim
+pub fn advise(attempt: Attempt, coach: Coach) -> Row {
+  claim identical(result.attempt, attempt)
 
   // She sees the route that a hint gives, which finishes whenever any can.
-  claim result.advised.route == coach.route(aim.position)
-  claim if rules.can_finish(aim.position.score, aim.position.darts) {
-    advice.is_finish(aim.position.score, result.advised.route)
+  spec from = attempt.aim().position
+  claim result.advised.route == coach.route(from)
+  claim result.advised.route.size <= from.darts
+  claim if rules.can_finish(from.score, from.darts) {
+    advice.is_finish(from.score, result.advised.route)
   }
 
-  claim is_teachable_advice(aim.position, result.advised, result.strays)
+  // The rule for low scores holds for that route, and for each way on from a stray.
+  claim advice.is_teachable_route(from, result.advised.route)
+  claim every shown in result.strays {
+    if shown.replan is some(route) {
+      from.later_in_turn(shown.chance.hit) is some(next) and advice.is_teachable_route(next, route)
+    }
+  }
 
-  position = aim.position
-  advised = coach.route(position)[0]
-  NoThrow {
-    aim,
-    advised: choice(coach, position, advised),
-    strays: likely_strays(coach, position, advised),
+  position = attempt.aim().position
+  target = coach.route(position)[0]
+  Row {
+    attempt,
+    advised: choice(coach, position, target),
+    strays: likely_strays(coach, position, target),
   }
 }
 
@@ -121,22 +107,28 @@ pub fn Finding.is_fluent(self) -> Bool {
   @is_well_chosen() and @is_well_counted() and not @has_hesitated()
 }
 
-pub fn Row.finding(self) -> read Finding? {
-  if self is :thrown(finding) { finding } else { none }
-}
+pub fn Attempt.aim(self) -> Aim {
+  // The claims of `advise` rely on this to say where she stood.
+  claim if self is :thrown(examined) { result == examined.dart.aim }
+  claim if self is :no_throw(left) { result == left }
 
-pub fn Row.position(self) -> Position {
   match self {
-    :thrown(finding) => finding.dart.aim.position
-    :no_throw(no_throw) => no_throw.aim.position
+    :thrown(finding) => finding.dart.aim
+    :no_throw(aim) => aim
   }
 }
 
+pub fn Row.position(self) -> Position { @attempt.aim().position }
+
+pub fn Row.finding(self) -> read Finding? {
+  if @attempt is :thrown(finding) { finding } else { none }
+}
+
 pub fn Row.has_hesitated(self) -> Bool {
-  match self {
+  match @attempt {
     :thrown(finding) => finding.has_hesitated()
     :no_throw(_) => true
   }
 }
 
-pub fn Row.is_fluent(self) -> Bool { self is :thrown(finding) and finding.is_fluent() }
+pub fn Row.is_fluent(self) -> Bool { @attempt is :thrown(finding) and finding.is_fluent() }

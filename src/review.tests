@@ -3,11 +3,13 @@ import ./geometry
 import ./helpers { examined_dart, on, pressed }
 
 test "her route is set beside the advised one, with the way on from a stray" {
-  finding = examined_dart(Coach.new(9, :double(16)), on(61, 2), Bed.treble(15), hit: :single(10))
+  coach = Coach.new(9, :double(16))
+  finding = examined_dart(coach, on(61, 2), Bed.treble(15), hit: :single(10))
+  row = advise(:thrown(finding), coach)
   expect finding.chosen.route == [:treble(15), :double(8)]
-  expect finding.advised.route == [:treble(11), :double(14)]
-  expect finding.advised.finish_chance > finding.chosen.finish_chance
-  expect finding.strays[0].chance.hit == :single(11) and finding.strays[0].replan is some([:bull])
+  expect row.advised.route == [:treble(11), :double(14)]
+  expect row.advised.finish_chance > finding.chosen.finish_chance
+  expect row.strays[0].chance.hit == :single(11) and row.strays[0].replan is some([:bull])
 }
 
 test "each question has the whole time limit" {
@@ -49,7 +51,7 @@ test "the review's forecasts come true when she follows the advice that she's sh
   )
   coach = Coach.new(accuracy, favorite)
   finding = examined_dart(coach, position, Bed.single(19), hit: :single(19))
-  for shown in [finding.advised, finding.chosen] {
+  for shown in [advise(:thrown(finding), coach).advised, finding.chosen] {
     legs = throw_legs(coach, position, shown.route[0])
     finished = F64(legs.count(turns => turns == 1)) / F64(legs.size)
     expect (finished - shown.finish_chance).abs() < 0.012
@@ -68,7 +70,7 @@ test "a pressure dart's chances come true when she follows the pressure advice" 
   )
   (coach, start) = (Coach.new(accuracy, favorite), pressed(position))
   finding = examined_dart(coach, start, Bed.single(20), hit: :single(20))
-  for shown in [finding.advised, finding.chosen] {
+  for shown in [advise(:thrown(finding), coach).advised, finding.chosen] {
     legs = throw_legs(coach, start, shown.route[0])
     expect (F64(legs.count(turns => turns == 1)) / F64(legs.size) - shown.finish_chance).abs()
       < 0.012

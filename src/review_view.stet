@@ -2,12 +2,14 @@
 // at the one that's selected.
 import extra/term_ui as ui
 import extra/tui { Style }
+import ./advice { Verdict }
 import ./app { Review }
+import ./board
 import ./look { percent }
-import ./review { Choice, Finding, NoThrow, Row, Stray }
+import ./review { Choice, Row, Stray }
+import ./round { Answer }
 import ./rules { Position }
 import ./throwing
-import ./board
 
 table Column | title: Str    | width: Size {
   score      | "Score"       | 5
@@ -61,35 +63,32 @@ fn summary(rows: [Row]) -> Text {
 }
 
 fn cell(row: Row, column: Column) -> (Text, Style) {
-  match row {
-    :thrown(finding) => dart_cell(finding, column)
-    :no_throw(no_throw) => no_throw_cell(no_throw, column)
+  aim = row.attempt.aim()
+  match (column, row.attempt) {
+    (:score, _) => (look.marked_score(aim.position), look.strong)
+    (:darts, _) => ("▲".repeat(aim.position.darts), Style {})
+    (:advised, _) => (look.targets_text(row.advised.route), Style {})
+    (:aim_time, _) if aim.used_hint => ("hint", look.warning)
+    (:aim_time, :thrown(finding)) => time_cell(aim.time, finding.is_slow_aim)
+    (:aim_time, :no_throw(_)) => time_cell(aim.time, is_slow: true)
+    (:verdict, :thrown(finding)) => verdict_cell(finding.verdict)
+    (:verdict, :no_throw(_)) => ("no throw", look.warning)
+    (:aimed, :thrown(finding)) => (finding.dart.target.label(), Style {})
+    (:hit, :thrown(finding)) =>
+      (finding.dart.hit.label(), if finding.is_checkout() { look.accent } else { Style {} })
+    (:count, :thrown(finding)) => count_cell(finding.dart.answer)
+    (:count_time, :thrown(finding)) => time_cell(finding.dart.count_time, finding.is_slow_count)
+    (:aimed | :hit | :count | :count_time, :no_throw(_)) => ("", Style {})
   }
 }
 
-fn dart_cell(finding: Finding, column: Column) -> (Text, Style) {
-  dart = finding.dart
-  match column {
-    :score => (look.marked_score(dart.aim.position), look.strong)
-    :darts => ("▲".repeat(dart.aim.position.darts), Style {})
-    :aimed => (dart.target.label(), Style {})
-    :aim_time if dart.aim.used_hint => ("hint", look.warning)
-    :aim_time => time_cell(dart.aim.time, finding.is_slow_aim)
-    :advised => (look.targets_text(finding.advised.route), Style {})
-    :verdict => match finding.verdict {
-      :advised => ("as advised", look.good)
-      :as_good => ("as good", look.good)
-      :costly(extra_turns) => ("+{extra_turns.to_fixed(2)} turns", look.warning)
-      :less_likely(chance, advised_chance) => (chances_text(chance, advised_chance), look.warning)
-      :would_bust => ("would bust", look.bad)
-    }
-    :hit => (dart.hit.label(), if finding.is_checkout() { look.accent } else { Style {} })
-    :count => match dart.answer {
-      some(answer) if answer.is_right => (look.count_text(answer.count), Style {})
-      some(answer) => ("{look.count_text(answer.count)} ✗", look.bad)
-      none => ("", Style {})
-    }
-    :count_time => time_cell(dart.count_time, finding.is_slow_count)
+fn verdict_cell(verdict: Verdict) -> (Text, Style) {
+  match verdict {
+    :advised => ("as advised", look.good)
+    :as_good => ("as good", look.good)
+    :costly(extra_turns) => ("+{extra_turns.to_fixed(2)} turns", look.warning)
+    :less_likely(chance, advised_chance) => (chances_text(chance, advised_chance), look.warning)
+    :would_bust => ("would bust", look.bad)
   }
 }
 
@@ -101,17 +100,10 @@ fn chances_text(chance: F64, advised_chance: F64) -> Text {
 expect chances_text(0.026, 0.034) == "less likely" and chances_text(0.024, 0.026) == "2% vs 3%"
 expect chances_text(0.001, 0.004) == "less likely" and chances_text(0.0, 0.004) == "0% vs <1%"
 
-fn no_throw_cell(no_throw: NoThrow, column: Column) -> (Text, Style) {
-  aim = no_throw.aim
-  match column {
-    :score => (look.marked_score(aim.position), look.strong)
-    :darts => ("▲".repeat(aim.position.darts), Style {})
-    :aim_time if aim.used_hint => ("hint", look.warning)
-    :aim_time => time_cell(aim.time, is_slow: true)
-    :advised => (look.targets_text(no_throw.advised.route), Style {})
-    :verdict => ("no throw", look.warning)
-    :aimed | :hit | :count | :count_time => ("", Style {})
-  }
+fn count_cell(given: Answer?) -> (Text, Style) {
+  answer = given else return ("", Style {})
+  text = look.count_text(answer.count)
+  if answer.is_right { (text, Style {}) } else { ("{text} ✗", look.bad) }
 }
 
 fn time_cell(time: Duration, is_slow: Bool) -> (Text, Style) {
@@ -121,16 +113,14 @@ fn time_cell(time: Duration, is_slow: Bool) -> (Text, Style) {
 
 fn details(row: Row) {
   position = row.position()
-  (advised, strays) = match row {
-    :thrown(finding) => (finding.advised, finding.strays)
-    :no_throw(no_throw) => (no_throw.advised, no_throw.strays)
-  }
-
   ui.panel(look.position_text(position), height: :fixed(7), padding: (1, 0), () => {
-    if row is :thrown(finding) { ui.label("Yours    {choice_text(position, finding.chosen)}") }
-    ui.label("Advised  {choice_text(position, advised)}", style: look.strong)
-    for stray in strays { ui.label("         {stray_text(position, stray)}") }
-    if row is :thrown(finding) { ui.label("Count    {look.working(finding.dart)}") }
+    if row.attempt is :thrown(finding) {
+      ui.label("Yours    {choice_text(position, finding.chosen)}")
+    }
+
+    ui.label("Advised  {choice_text(position, row.advised)}", style: look.strong)
+    for stray in row.strays { ui.label("         {stray_text(position, stray)}") }
+    if row.attempt is :thrown(finding) { ui.label("Count    {look.working(finding.dart)}") }
   })
 }
 

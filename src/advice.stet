@@ -67,11 +67,11 @@ pub spec fn is_finish(score: Int, route: [Bed]) -> Bool {
   left >= 2 and is_finish(left, route[1..])
 }
 
-// Whether no dart of the route is one that a coach wouldn't teach, if each is hit in turn.
-pub spec fn is_teachable_route(position: Position, route: [Bed]) -> Bool {
+// Whether every dart of the route keeps to the rule for low scores, if each is hit in turn.
+pub spec fn sets_up_low_scores_with_singles(position: Position, route: [Bed]) -> Bool {
   first = route.first() else return true
-  planner.is_teachable(position, first) and match position.later_in_turn(first) {
-    some(next) => is_teachable_route(next, route[1..])
+  planner.is_single_or_checkout_if_low(position, first) and match position.later_in_turn(first) {
+    some(next) => sets_up_low_scores_with_singles(next, route[1..])
     none => route.size == 1
   }
 }
@@ -90,8 +90,9 @@ pub proof fn no_finish_is_overlooked(score: rules.Score, darts: rules.Darts, rou
 pub fn Coach.route(self, position: Position) -> Route {
   claim result.size <= position.darts
   claim if rules.can_finish(position.score, position.darts) { is_finish(position.score, result) }
-  claim planner.is_sensible(position, result[0])
-  claim is_teachable_route(position, result)
+  claim not rules.is_bust(position.score, result[0])
+    and planner.keeps_any_finish(position, result[0])
+  claim sets_up_low_scores_with_singles(position, result)
   claim if position.is_pressure_dart() {
     @is_near_likeliest(position, result[0])
   } else {
@@ -131,7 +132,7 @@ fn Coach.likeliest_targets(self, position: Position) -> List<Bed> {
   require position.is_pressure_dart()
 
   claim every target in result {
-    planner.is_sensible(position, target) and @is_near_likeliest(position, target)
+    position.keeps_finish(target) and @is_near_likeliest(position, target)
   }
 
   choices = planner.candidates(position)
@@ -167,7 +168,9 @@ fn Coach.pressure_chance(self, position: Position, target: Bed) -> F64 {
 pub fn Coach.route_through(self, position: Position, target: Bed) -> Route {
   claim result.size <= position.darts and result[0] == target
   claim if position.keeps_finish(target) { is_finish(position.score, result) }
-  claim if planner.is_teachable(position, target) { is_teachable_route(position, result) }
+  claim if planner.is_single_or_checkout_if_low(position, target) {
+    sets_up_low_scores_with_singles(position, result)
+  }
 
   var route: List<Bed> = [target]
   if position.later_in_turn(target) is some(next) { route += @route(next) }

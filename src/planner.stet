@@ -40,7 +40,8 @@ pub fn Planner.new(accuracy: Accuracy, highest: Score = rules.highest_finish) ->
 
 pub fn Planner.covers(self, turn_start: Score) -> Bool { turn_start - 2 < @plans.size }
 
-// The claims spell the number out, so that they check it.
+// A score up to this one is low. There the advice is only a numbered single or the checkout, except
+// for a pressure dart. The claims spell the number out, so that they check it.
 const highest_low_score = 60
 
 // The targets that the plan chooses among. A bust on purpose sometimes saves a little, but it's
@@ -49,14 +50,18 @@ const highest_low_score = 60
 // to a better one.
 pub fn candidates(position: Position) -> List<Bed> {
   claim every target in result {
-    is_sensible(position, target) and is_teachable(position, target)
+    not rules.is_bust(position.score, target)
+      and keeps_any_finish(position, target)
+      and is_single_or_checkout_if_low(position, target)
   }
 
   claim every target in board.targets {
-    if position.keeps_finish(target) and is_teachable(position, target) { result.has(target) }
+    if position.keeps_finish(target) and is_single_or_checkout_if_low(position, target) {
+      result.has(target)
+    }
   }
 
-  allowed = board.targets.filter(target => is_allowed(position, target))
+  allowed = board.targets.filter(target => low_score_rule_allows(position, target))
   if rules.can_finish(position.score, position.darts) {
     allowed.filter(target => position.keeps_finish(target))
   } else {
@@ -64,22 +69,23 @@ pub fn candidates(position: Position) -> List<Bed> {
   }
 }
 
-fn is_allowed(position: Position, target: Bed) -> Bool {
+fn low_score_rule_allows(position: Position, target: Bed) -> Bool {
   if position.score > highest_low_score or position.is_pressure_dart() { return true }
   target is :single(_) or rules.outcome(position.score, target) is :checked_out
 }
 
-pub spec fn is_sensible(position: Position, target: Bed) -> Bool {
-  not rules.is_bust(position.score, target)
-    and (position.keeps_finish(target) or not rules.can_finish(position.score, position.darts))
-}
-
-// On 60 or less, that's a numbered single or the checkout, except for a pressure dart.
-pub spec fn is_teachable(position: Position, target: Bed) -> Bool {
+// The rule for low scores: on 60 or less, a numbered single or the checkout, except for a pressure
+// dart. The claims use this in place of `low_score_rule_allows`, so that they check it.
+pub spec fn is_single_or_checkout_if_low(position: Position, target: Bed) -> Bool {
   position.score > 60
     or position.is_pressure_dart()
     or target is :single(_)
     or (board.counts_double(target) and board.worth(target) == position.score)
+}
+
+// Whether the target keeps a finish, if the darts in hand have one.
+pub spec fn keeps_any_finish(position: Position, target: Bed) -> Bool {
+  position.keeps_finish(target) or not rules.can_finish(position.score, position.darts)
 }
 
 // Where a dart at this target may land, with the likeliest bed first.

@@ -61,10 +61,11 @@ pub fn advise(attempt: Attempt, coach: Coach) -> Row {
   }
 
   // The rule for low scores holds for that route, and for each way on from a stray.
-  claim advice.is_teachable_route(from, result.advised.route)
+  claim advice.sets_up_low_scores_with_singles(from, result.advised.route)
   claim every shown in result.strays {
     if shown.replan is some(route) {
-      from.later_in_turn(shown.chance.hit) is some(next) and advice.is_teachable_route(next, route)
+      from.later_in_turn(shown.chance.hit) is some(next)
+        and advice.sets_up_low_scores_with_singles(next, route)
     }
   }
 

@@ -1,4 +1,9 @@
 // Turns the planner's forecasts into routes that suit a player, and judges her choices by them.
+//
+// There are two kinds of advice, with a part for each, which has its good targets, its chance of
+// finishing and its verdicts. This file has what they share.
+part ordinary_advice, pressure_advice
+
 import ./board { Bed }
 import ./planner { Planner }
 import ./rules { Position }
@@ -25,18 +30,10 @@ pub fn Coach.new(
   coach
 }
 
-// The pressure advice depends on the favorite, and so do its chances. Those with two darts follow
-// from those with one.
+// The pressure advice depends on the favorite, and so do its chances.
 pub fn Coach.set_favorite(edit self, favorite: Double) {
   @favorite = favorite
-  for darts in 1..rules.darts_per_turn {
-    for score in 2..=rules.highest_finish {
-      position = Position { turn_start: score, score, darts, is_under_pressure: true }
-      if position.is_pressure_dart() {
-        @later_chances[(score, darts)] = @pressure_chance(position, @route(position)[0])
-      }
-    }
-  }
+  @work_out_later_chances()
 }
 
 pub fn Coach.covers(self, turn_start: rules.Score) -> Bool { @planner.covers(turn_start) }
@@ -48,13 +45,6 @@ pub fn Coach.chances(self, target: Bed) -> [throwing.Chance] { @planner.chances(
 pub fn Coach.forecast(self, position: Position, target: Bed) -> planner.Forecast {
   @planner.forecast(position, target)
 }
-
-// Two targets count as equally good if they differ by no more than this many turns. The claims
-// spell the number out, so that they check it.
-const leeway = 0.06
-
-// For a pressure dart, a target is as good as another if it has this share of its chance.
-const pressure_share = 0.95
 
 // The targets for the rest of a turn, supposing that each one is hit.
 pub type Route = List<Bed> where not it.is_empty()
@@ -96,72 +86,21 @@ pub fn Coach.route(self, position: Position) -> Route {
   claim if position.is_pressure_dart() {
     @is_near_likeliest(position, result[0])
   } else {
-    @forecast(position, result[0]).turns <= @planner.best(position).turns + 0.06
+    @is_near_quickest(position, result[0])
   }
 
   good_targets = if position.is_pressure_dart() {
-    @likeliest_targets(position)
+    @pressure_targets(position)
   } else {
-    @quickest_targets(position)
+    @ordinary_targets(position)
   }
 
-  chosen = good_targets.min_by(target => {
-    route = @route_through(position, target)
-    (not @leads_to_favorite(position, route), @cost(position, target))
+  best = good_targets.first() else panic("the best target is as good as itself")
+  favored = good_targets.first_where(target => {
+    @leads_to_favorite(position, @route_through(position, target))
   })
 
-  @route_through(position, chosen else panic("the best target is as good as itself"))
-}
-
-// The better of two targets has the lower cost.
-fn Coach.cost(self, position: Position, target: Bed) -> F64 {
-  if position.is_pressure_dart() {
-    -@pressure_chance(position, target)
-  } else {
-    @forecast(position, target).turns
-  }
-}
-
-fn Coach.quickest_targets(self, position: Position) -> List<Bed> {
-  fewest_turns = @planner.best(position).turns
-  planner.candidates(position)
-    .filter(target => @forecast(position, target).turns <= fewest_turns + leeway)
-}
-
-fn Coach.likeliest_targets(self, position: Position) -> List<Bed> {
-  require position.is_pressure_dart()
-
-  claim every target in result {
-    position.keeps_finish(target) and @is_near_likeliest(position, target)
-  }
-
-  choices = planner.candidates(position)
-  chances = choices.map(target => @pressure_chance(position, target))
-
-  choices.filter(target => {
-    chance = @pressure_chance(position, target)
-    chances.all(other => chance >= pressure_share * other)
-  })
-}
-
-// Whether this target has at least 95% of the chance of any that keeps a finish.
-pub spec fn Coach.is_near_likeliest(self, position: Position, target: Bed) -> Bool {
-  every other in board.targets {
-    if position.keeps_finish(other) {
-      @pressure_chance(position, target) >= 0.95 * @pressure_chance(position, other)
-    }
-  }
-}
-
-// `finish_chance` for a pressure dart. It looks the later darts up, since choosing a target weighs
-// every other, and working them all out afresh would keep her waiting.
-fn Coach.pressure_chance(self, position: Position, target: Bed) -> F64 {
-  useful = @chances(target).filter(chance => position.keeps_finish(chance.hit))
-  useful.sum(chance => match position.later_in_turn(chance.hit) {
-    some(next) => chance.probability
-      * (@later_chances.get((next.score, next.darts)) else panic("every finish has a chance"))
-    none => chance.probability
-  })
+  @route_through(position, favored else best)
 }
 
 // The route that begins with this target, and follows the advice from there.
@@ -178,14 +117,27 @@ pub fn Coach.route_through(self, position: Position, target: Bed) -> Route {
 }
 
 // The probability of checking out in this turn, if she throws at this target and then follows the
-// advice. The planner can't say, since a route to her favorite may be well off the best one's odds.
+// advice.
 pub fn Coach.finish_chance(self, position: Position, target: Bed) -> F64 {
   claim if position.is_pressure_dart() { identical(result, @pressure_chance(position, target)) }
 
-  if position.is_pressure_dart() { return @pressure_chance(position, target) }
+  if position.is_pressure_dart() {
+    @pressure_chance(position, target)
+  } else {
+    @ordinary_chance(position, target)
+  }
+}
+
+// Adds that probability up over where the dart may land, given the chance from each later position.
+fn Coach.chance_through(
+  self,
+  position: Position,
+  target: Bed,
+  chance_from: fn(Position) -> F64,
+) -> F64 {
   useful = @chances(target).filter(chance => position.keeps_finish(chance.hit))
   useful.sum(chance => match position.later_in_turn(chance.hit) {
-    some(next) => chance.probability * @finish_chance(next, @route(next)[0])
+    some(next) => chance.probability * chance_from(next)
     none => chance.probability
   })
 }
@@ -217,27 +169,12 @@ pub fn Coach.judge(self, position: Position, target: Bed) -> Verdict {
   claim (result is :advised) == (target == @route(position)[0])
   claim (result is :would_bust) == rules.is_bust(position.score, target)
   claim if position.is_pressure_dart() {
-    hers = @pressure_chance(position, target)
-    best = @pressure_chance(position, @route(position)[0])
-    match result {
-      :advised | :would_bust => true
-      :as_good => hers >= 0.95 * best
-      :less_likely(first, second) =>
-        not (hers >= 0.95 * best) and identical((first, second), (hers, best))
-      :costly(_) => false
-    }
+    advised_chance = @pressure_chance(position, @route(position)[0])
+    is_fair_by_chance(result, @pressure_chance(position, target), advised_chance)
   } else {
-    extra = @forecast(position, target).turns - @forecast(position, @route(position)[0]).turns
-    match result {
-      :advised | :would_bust => true
-      :as_good => extra <= 0.06
-      :costly(shown) => not (extra <= 0.06) and identical(shown, extra)
-      :less_likely(_, _) => false
-    }
+    advised_turns = @forecast(position, @route(position)[0]).turns
+    is_fair_by_turns(result, @forecast(position, target).turns - advised_turns)
   }
-
-  // A target that would bust is never called good.
-  claim if result is :advised | :as_good { not rules.is_bust(position.score, target) }
 
   advised = @route(position)[0]
   if target == advised { return :advised }
@@ -246,12 +183,8 @@ pub fn Coach.judge(self, position: Position, target: Bed) -> Verdict {
   if rules.outcome(position.score, target) is :bust(_) { return :would_bust }
 
   if position.is_pressure_dart() {
-    (chance, advised_chance) =
-      (@pressure_chance(position, target), @pressure_chance(position, advised))
-    if chance >= pressure_share * advised_chance { return :as_good }
-    return :less_likely(chance, advised_chance)
+    @pressure_verdict(position, target, advised)
+  } else {
+    @ordinary_verdict(position, target, advised)
   }
-
-  extra_turns = @forecast(position, target).turns - @forecast(position, advised).turns
-  if extra_turns <= leeway { :as_good } else { :costly(extra_turns) }
 }

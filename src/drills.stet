@@ -1,4 +1,6 @@
 // The scores that she has stumbled over, waiting to be played again.
+part proofs/drills
+
 import json { Json }
 import ./advice { Coach }
 import ./review { Finding }
@@ -54,17 +56,23 @@ spec fn darts_owed(queue: [Drill], position: Position) -> Int {
   queue.first_where(drill => is_drill_for(drill, position))?.repeats_left else 0
 }
 
-// A hesitation or a miscount starts a drill afresh, and a fluent dart counts toward ending it.
+// A stumble is a hesitation or a miscount. The claims use this in place of `has_stumbled`, so that
+// they check it.
+spec fn is_stumble(finding: Finding) -> Bool {
+  finding.has_hesitated() or finding.dart.answer?.is_right == false
+}
+
+// A stumble starts a drill afresh, and a fluent dart counts toward ending it.
 pub fn Drills.record(edit self, finding: Finding) {
-  // A score that made her hesitate will be drilled.
-  claim if finding.has_hesitated() or finding.dart.answer?.is_right == false {
-    @queue.last()
-      == some(Drill { position: as_drilled(finding.dart.aim.position), repeats_left: 2 })
+  spec played = finding.dart.aim.position
+
+  // A score that she stumbled over will be drilled.
+  claim if is_stumble(finding) {
+    @queue.last() == some(Drill { position: as_drilled(played), repeats_left: 2 })
   }
 
   // No drill is lost, unless this dart played it fluently.
   claim every drill in old @queue {
-    played = finding.dart.aim.position
     if is_drill_for(drill, played) {
       finding.is_fluent() or (@queue.last() is some(kept) and kept.position == as_drilled(played))
     } else {
@@ -73,9 +81,9 @@ pub fn Drills.record(edit self, finding: Finding) {
   }
 
   // A stumble needs two fluent darts, each of them counts once, and no other dart counts at all.
-  spec owed_before = darts_owed(old @queue, finding.dart.aim.position)
-  claim darts_owed(@queue, finding.dart.aim.position)
-    == if finding.has_hesitated() or finding.dart.answer?.is_right == false {
+  spec owed_before = darts_owed(old @queue, played)
+  claim darts_owed(@queue, played)
+    == if is_stumble(finding) {
       2
     } else if finding.is_fluent() {
       max(owed_before - 1, 0)
@@ -84,16 +92,14 @@ pub fn Drills.record(edit self, finding: Finding) {
     }
 
   // The other drills stay as they were and in their order, and only this one may follow them.
-  spec others = (old @queue).filter(drill => not is_drill_for(drill, finding.dart.aim.position))
+  spec others = (old @queue).filter(drill => not is_drill_for(drill, played))
   claim @queue.first_items(others.size) == others and @queue.size <= others.size + 1
-  claim if @queue.get(others.size) is some(added) {
-    added.position == as_drilled(finding.dart.aim.position)
-  }
+  claim if @queue.get(others.size) is some(added) { added.position == as_drilled(played) }
 
   position = finding.dart.aim.position
   owed: Int = @queue.first_where(drill => drill.covers(position))?.repeats_left else 0
   @queue.retain(drill => not drill.covers(position))
-  repeats_left = if finding.has_hesitated() or finding.is_miscounted() {
+  repeats_left = if finding.has_stumbled() {
     repeats_needed
   } else if finding.is_fluent() {
     owed - 1
@@ -112,52 +118,6 @@ pub fn Drills.restart(edit self, position: Position) {
 
   @queue.retain(drill => not drill.covers(position))
   @queue.push(Drill.new(position, repeats_needed))
-}
-
-// Nothing calls this. Its claim shows that one good dart never ends a drill, and two always do.
-pub fn lasts_two_darts(
-  take drills: Drills,
-  stumble: Finding,
-  first: Finding,
-  second: Finding,
-) -> Bool {
-  require stumble.has_hesitated() or stumble.dart.answer?.is_right == false
-  require first.is_fluent() and first.dart.aim.position == stumble.dart.aim.position
-  require second.is_fluent() and second.dart.aim.position == stumble.dart.aim.position
-  claim result
-
-  position = stumble.dart.aim.position
-  drills.record(stumble)
-  drills.record(first)
-  drilled = Position { ..position, is_under_pressure: position.is_pressure_dart() }
-  is_kept = drills.queue.any(drill => drill.position == drilled)
-  drills.record(second)
-  is_kept
-    and drills.queue.all(
-      drill => (drill.position.score, drill.position.darts, drill.position.is_pressure_dart())
-        != (drilled.score, drilled.darts, drilled.is_under_pressure)
-    )
-}
-
-// Nothing calls this either. Its claim shows that a dart aimed at a bust never brings its drill
-// nearer its end, and starts one only if she also hesitated or miscounted.
-pub fn after_aiming_at_bust(
-  take drills: Drills,
-  dart: Dart,
-  coach: Coach,
-  time_limit: Duration,
-) -> Drills {
-  proved require rules.is_bust(dart.aim.position.score, dart.target)
-  spec is_slow = dart.aim.time > time_limit or dart.count_time > time_limit
-  claim darts_owed(result.queue, dart.aim.position)
-    == if is_slow or dart.aim.used_hint or dart.answer?.is_right == false {
-      2
-    } else {
-      darts_owed(old drills.queue, dart.aim.position)
-    }
-
-  drills.record(review.examine(dart, coach, time_limit))
-  drills
 }
 
 pub fn Drills.next_round(self) -> List<Position> {

@@ -98,7 +98,8 @@ fn stray(coach: Coach, position: Position, chance: Chance) -> Stray {
 pub fn Finding.has_hesitated(self) -> Bool { @is_slow_aim or @is_slow_count or @dart.aim.used_hint }
 pub fn Finding.is_well_chosen(self) -> Bool { @verdict is :advised | :as_good }
 pub fn Finding.is_well_counted(self) -> Bool { @dart.answer is some(answer) and answer.is_right }
-pub fn Finding.is_miscounted(self) -> Bool { @dart.answer is some(answer) and not answer.is_right }
+fn Finding.is_miscounted(self) -> Bool { @dart.answer is some(answer) and not answer.is_right }
+pub fn Finding.has_stumbled(self) -> Bool { @has_hesitated() or @is_miscounted() }
 pub fn Finding.is_checkout(self) -> Bool { @dart.is_checkout() }
 
 pub fn Finding.is_fluent(self) -> Bool {

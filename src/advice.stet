@@ -103,6 +103,14 @@ pub fn Coach.route(self, position: Position) -> Route {
   @route_through(position, favored else best)
 }
 
+// The best target has the lowest cost. Each cost is worked out just once, since `sorted_by` would
+// ask for it at every comparison, which makes a route several times slower.
+fn best_first(targets: [Bed], cost: fn(Bed) -> F64) -> List<Bed> {
+  claim every target in result { targets.has(target) }
+
+  targets.map(target => (target, cost(target))).sorted_by(pair => pair.1).map(pair => pair.0)
+}
+
 // The route that begins with this target, and follows the advice from there.
 pub fn Coach.route_through(self, position: Position, target: Bed) -> Route {
   claim result.size <= position.darts and result[0] == target

@@ -12,9 +12,9 @@ fn Coach.ordinary_targets(self, position: Position) -> List<Bed> {
   }
 
   fewest_turns = @planner.best(position).turns
-  planner.candidates(position)
+  good = planner.candidates(position)
     .filter(target => @forecast(position, target).turns <= fewest_turns + leeway)
-    .sorted_by(target => @forecast(position, target).turns)
+  best_first(good, target => @forecast(position, target).turns)
 }
 
 // Whether this target takes at most 0.06 turns more than the planner's best.

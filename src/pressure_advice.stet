@@ -20,7 +20,7 @@ fn Coach.pressure_targets(self, position: Position) -> List<Bed> {
     chances.all(other => chance >= pressure_share * other)
   })
 
-  good.sorted_by(target => -@pressure_chance(position, target))
+  best_first(good, target => -@pressure_chance(position, target))
 }
 
 // Whether this target has at least 95% of the chance of any that keeps a finish.

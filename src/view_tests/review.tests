@@ -10,6 +10,23 @@ import ./driver { Trainer, down, escape, up }
 import ./lapses { Lapse, draw_lapse, play_dart }
 import ./reading { panel_lines }
 
+test "the first dart in README.md has the review that's shown there" {
+  var trainer = Trainer.new().at(rules.new_turn(74))
+  _ = wait(2s)
+  trainer.hit(:single(5), aimed_at: board.Bed.single(20))
+  _ = wait(1s)
+  expect panel_lines(trainer.press("69\r{escape}")) == [
+    "0 checkouts, 0/1 good targets, 1/1 right counts, 0 hesitations",
+    "Score Darts Aimed Took Advised Your choice Hit Count Took",
+    "74 ▲▲▲ 20 2.0s T14 D16 +0.08 turns 5 69 1.0s",
+    "Yours 20 14 D20 22% this turn, 2.51 turns on average",
+    "Advised T14 D16 26% this turn, 2.43 turns on average",
+    "If it hits 14 (61%): 60 left, so 20 D20",
+    "If it hits 9 (7%): 65 left, so T11 D16",
+    "Count 74 - 5 = 69.",
+  ]
+}
+
 test "a round that she ends at once has no review, and adds no drill" {
   var trainer = Trainer.new()
   expect trainer.press("\r").contains("Target?")
